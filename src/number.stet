@@ -1,0 +1,63 @@
+// Exact decimal numbers. Floats won't do, since 10.3 has to be exactly 10 + 3 × 0.1.
+import big
+
+// The value is `units` divided by 10 to the power `places`.
+pub data Number { units: big.Integer, places: Size }
+
+// This covers any float that a controller can print. Without a limit, a few bytes such as
+// 1e9999999999 would take gigabytes.
+const max_exponent = 999
+
+// Reads a number such as 12, -0.5, .5 or 1.25E+01.
+pub fn Number.parse(text: Str) -> Number? {
+  lower = text.lower_ascii()
+  (mantissa, exponent_text) = lower.cut('e')
+  exponent = try (exponent_text else "0").to_int()
+  if not (-max_exponent <= exponent <= max_exponent) { return none }
+
+  is_negative = mantissa.starts_with("-")
+  unsigned = mantissa.strip_prefix(if is_negative { "-" } else { "+" }) else mantissa
+  (whole, after_point) = unsigned.cut('.')
+  fraction = after_point else ""
+  magnitude = try big.Nat.parse_decimal("{whole}{fraction}")
+  units = big.Integer.from_sign_and_magnitude(is_negative, magnitude)
+
+  places = fraction.size - exponent
+  if places < 0 {
+    return Number { units: units.mul(power_of_ten(-places)), places: 0 }
+  }
+
+  Number { units, places }
+}
+
+fn power_of_ten(exponent: Size) -> big.Integer { big.Integer.from_int(10).pow(exponent) }
+
+// Returns the value as a whole number of units that have this many decimal places.
+pub fn Number.units_at(self, places: Size) -> big.Integer {
+  require places >= @places
+
+  @units.mul(power_of_ten(places - @places))
+}
+
+pub fn Number.add(self, other: Number) -> Number {
+  places = max(@places, other.places)
+  Number { units: @units_at(places).add(other.units_at(places)), places }
+}
+
+// Returns the quotient, rounded to `places`.
+pub fn Number.div(self, divisor: Int, places: Size) -> Number {
+  require divisor > 0 and places >= @places
+
+  units = @units_at(places).div_rounded(big.Integer.from_int(divisor), :half_even)
+    else panic("the divisor isn't zero")
+  Number { units, places }
+}
+
+// Returns the number with no exponent, and no zeros at the end of its fraction.
+pub fn Number.text(self) -> Text {
+  sign = if @units.negative { "-" } else { "" }
+  digits = @units.magnitude.decimal().pad_start(@places + 1, '0')
+  point = digits.size - @places
+  if @places == 0 { return "{sign}{digits}" }
+  "{sign}{digits[..point]}.{digits[point..]}".without_trailing_zeros()
+}
