@@ -26,15 +26,35 @@ pub fn find_signals(rule: Rule, side: Side, chart: [Zone]) -> List<List<Size>> {
     }
   }
 
+  // No signal is missed: of any points that break the rule, the first is in a signal.
+  claim every points: List<Size> {
+    if breaks(rule, side, chart, points) { is_signaled(result, points[0]) }
+  }
+
   outliers = points_beyond(chart, side, rule.sigmas)
   var signals = List<List<Size>>(), next = 0
   while next + rule.needed <= outliers.size {
+    invariant every at in 0..next {
+      if starts_cluster(outliers, at, rule) { is_signaled(signals, outliers[at]) }
+    }
+
     end = next + rule.needed
     if outliers[end - 1] - outliers[next] < rule.window {
       signals.push(outliers[next..end])
       next = end  // These points are used up.
     } else {
       next += 1
+    }
+  }
+
+  prove every points: List<Size> {
+    if breaks(rule, side, chart, points) { is_signaled(signals, points[0]) }
+  } by {
+    if breaks(rule, side, chart, points) {
+      prove outliers.has(points[0])
+      at = outliers.find(points[0]) else 0
+      neighbors_are_closest(outliers, at, points, rule.needed - 1)
+      prove starts_cluster(outliers, at, rule)
     }
   }
 
@@ -79,4 +99,31 @@ spec fn is_rising(points: [Size]) -> Bool {
   every later in 0..points.size {
     every earlier in 0..later { points[earlier] < points[later] }
   }
+}
+
+spec fn is_signaled(signals: [List<Size>], point: Size) -> Bool {
+  any signal in signals { signal.has(point) }
+}
+
+spec fn starts_cluster(outliers: [Size], at: Int, rule: Rule) -> Bool {
+  0 <= at <= outliers.size - rule.needed
+    and outliers[at + rule.needed - 1] - outliers[at] < rule.window
+}
+
+// Points that skip some outliers spread at least as far as neighboring outliers do, which is why
+// `find_signals` only has to try neighbors.
+proof fn neighbors_are_closest(outliers: [Size], at: Int, points: [Size], step: Int) {
+  require is_rising(outliers), is_rising(points), every point in points { outliers.has(point) }
+  require 0 <= step < points.size, 0 <= at < outliers.size, outliers[at] == points[0]
+  claim at + step < outliers.size and outliers[at + step] <= points[step]
+
+  if step > 0 {
+    neighbors_are_closest(outliers, at, points, step - 1)
+    prove outliers.has(points[step])
+  }
+}
+
+// With the claims of `find_signals`, this keeps a point out of a rule's signals on the other side.
+pub proof fn no_point_is_on_both_sides(zone: Zone, a: Sigmas, b: Sigmas) {
+  claim not (zone.is_beyond(:above, a) and zone.is_beyond(:below, b))
 }
