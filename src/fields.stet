@@ -1,0 +1,107 @@
+// The `Name: value` fields of an alert. Anything doubtful is refused, since a mean of the wrong
+// numbers would look just like a real point.
+import ./number { Number }
+import ./zones { Subgroup }
+
+pub table Field | title: Str {
+  measurements  | "Measurements"
+  center_line   | "Center line"
+  sigma         | "Sigma"
+  subgroup      | "Subgroup"
+  chart         | "Chart"
+}
+
+// Case, spaces, hyphens and underscores don't matter in a name.
+fn field_named(name: Str) -> Field? {
+  match name.trim().lower_ascii().replace(" ", "").replace("-", "").replace("_", "") {
+    "measurements" => :measurements
+    "centerline" | "centreline" => :center_line
+    "sigma" => :sigma
+    "subgroup" => :subgroup
+    "chart" => :chart
+    else => none
+  }
+}
+
+pub type FieldError =
+  | missing(Field)
+  | repeated(Field)
+  | not_a_number(Field, Text)
+  | sigma_not_positive
+
+pub fn FieldError.reason(self) -> Text {
+  match self {
+    :missing(field) => "no value for {field.title}"
+    :repeated(field) => "{field.title} is given more than once"
+    :not_a_number(field, text) => "{field.title} has \"{text}\" where a number should be"
+    :sigma_not_positive => "Sigma isn't above zero"
+  }
+}
+
+pub type Fields { values: Map<Field, Text> }
+
+// Reads the fields in an email's text, and ignores its other lines.
+pub fn Fields.of_text(text: Str) -> Fields {
+  var fields = Fields { values: Map() }
+  lines = text.lines()
+  for at, line in lines {
+    (name, some(value)) = line.cut(':') else continue
+    field = field_named(name) else continue
+    if field is :measurements {
+      fields.add(field, "{value} {wrapped_measurements(lines[at + 1..])}")
+    } else {
+      fields.add(field, value)
+    }
+  }
+
+  fields
+}
+
+// Mail programs wrap long lines, so the measurements go on until something clearly ends them: a
+// blank line, a signature or another `Name: value` line.
+fn wrapped_measurements(following: [Str]) -> Text {
+  end = following.find_where(line => {
+    text = line.trim()
+    text == "" or text == "--" or (text.has(':') and text[0] is not '0'..='9' | '+' | '-' | '.')
+  })
+
+  following[..end else following.size].join(" ")
+}
+
+fn Fields.add(edit self, field: Field, value: Str) {
+  if @values.has(field) { fail FieldError.repeated(field) }
+  @values[field] = value.words().list().join(" ")
+}
+
+// Returns none if the field is missing or blank.
+pub fn Fields.get(self, field: Field) -> Text? {
+  value = try @values.get(field)
+  if value.is_empty() { none } else { value }
+}
+
+fn Fields.required(self, field: Field) -> Text { @get(field) else fail FieldError.missing(field) }
+
+pub fn Fields.subgroup(self) -> Subgroup {
+  list = @required(:measurements)
+  measurements = split_measurements(list).map(text => parse_number(:measurements, text))
+  [first, ..] = measurements else panic("a value that isn't blank has an item")
+  var total = first
+  for measurement in measurements[1..] { total = total.add(measurement) }
+
+  center_line = parse_number(:center_line, @required(:center_line))
+  sigma = parse_number(:sigma, @required(:sigma))
+  if sigma.units.sign() <= 0 { fail FieldError.sigma_not_positive }
+
+  Subgroup { total, count: measurements.size, center_line, sigma }
+}
+
+// A list has one kind of separator throughout. That way, decimal commas as in "10,1, 10,2" are
+// refused, and not read as four measurements.
+fn split_measurements(list: Str) -> List<Str> {
+  separator = [";", ", ", ","].first_where(candidate => list.contains(candidate)) else " "
+  list.split_text(separator).map(item => item.trim())
+}
+
+fn parse_number(field: Field, text: Str) -> Number {
+  Number.parse(text) else fail FieldError.not_a_number(field, text)
+}

@@ -1,0 +1,54 @@
+const limits = "Center line: 10\nSigma: 0.1\n"
+
+fn subgroup_of(text: Str) -> Subgroup { Fields.of_text(text).subgroup() }
+
+fn total_and_count(measurements: Str) -> Text {
+  subgroup = subgroup_of("{limits}Measurements: {measurements}")
+  "{subgroup.total.text()}/{subgroup.count}"
+}
+
+test "fields are found among other lines, however their names are spelled" {
+  name = each("Center line", "CENTERLINE", "  centre_line ", "Center-Line")
+  fields = Fields.of_text(
+    "Hello,\r\nSubgroup:  7 A \r\n{name}: -4\r\n3 sigma: 6\r\nSigma:2\r\nChart:\r\nMeasurements: 1"
+  )
+  expect fields.subgroup().center_line.text() == "-4"
+  expect fields.subgroup().sigma.text() == "2"
+  expect fields.get(:subgroup) == "7 A"
+  expect fields.get(:chart) is none
+}
+
+test "each way to list measurements" {
+  list = each("1.5, 2, -3", "1.5,2,-3", "1.5; 2;-3", "1.5  2\t-3", "1.5, 2,\n-3", "\n 1.5\n 2\n -3")
+  ending = each("", "\n", "\n\n4", "\nOperator: 4", "\n-- \nLine 4")
+  expect total_and_count(list + ending) == "0.5/3"
+}
+
+test "a doubtful list is refused whole" {
+  list = each(
+    "1, ERR, 3",
+    "1, , 3",
+    "1, 2,",
+    "1 2 mm",
+    "1\nNaN\n3",
+    "1 2\n3 Operator: Ann",
+    "10,1 10,2",
+    "10,1, 10,2",
+    "10,1; 10,2",
+    "10,1\n10,2",
+    "1,234.5, 1,234.6",
+  )
+  expect total_and_count(list) fails FieldError.not_a_number(:measurements, _)
+}
+
+test "missing, repeated and impossible fields are refused" {
+  expect subgroup_of(limits + each("", "Measurements:", "> Measurements: 1")) fails :missing(
+    :measurements
+  )
+  expect subgroup_of("Measurements: 1\nSigma: 1") fails :missing(:center_line)
+  expect subgroup_of("Measurements: 1\nCenter line: 1") fails :missing(:sigma)
+  expect subgroup_of("{limits}Measurements: 1\nMeasurements: 1") fails :repeated(:measurements)
+  expect subgroup_of(
+    "Measurements: 1\nCenter line: 1\nSigma: " + each("0.0", "-1")
+  ) fails :sigma_not_positive
+}
