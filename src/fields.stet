@@ -26,6 +26,7 @@ fn field_named(name: Str) -> Field? {
 pub type FieldError =
   | missing(Field)
   | repeated(Field)
+  | conflicting(Field)
   | not_a_number(Field, Text)
   | sigma_not_positive
 
@@ -33,6 +34,7 @@ pub fn FieldError.reason(self) -> Text {
   match self {
     :missing(field) => "no value for {field.title}"
     :repeated(field) => "{field.title} is given more than once"
+    :conflicting(field) => "the header and the text disagree about {field.title}"
     :not_a_number(field, text) => "{field.title} has \"{text}\" where a number should be"
     :sigma_not_positive => "Sigma isn't above zero"
   }
@@ -55,6 +57,25 @@ pub fn Fields.of_text(text: Str) -> Fields {
   }
 
   fields
+}
+
+// Reads the fields in an email's header, where a name may have X- before it.
+pub fn Fields.of_header(header: [(Str, Text)]) -> Fields {
+  var fields = Fields { values: Map() }
+  for (name, value) in header {
+    if field_named(name.lower_ascii().trim_prefix("x-")) is some(field) { fields.add(field, value) }
+  }
+
+  fields
+}
+
+// A field that's in both has to be the same in both.
+pub fn Fields.merge(edit self, other: Fields) {
+  for field in Field.all {
+    value = other.get(field) else continue
+    if @get(field) is some(own) and own != value { fail FieldError.conflicting(field) }
+    @values[field] = value
+  }
 }
 
 // Mail programs wrap long lines, so the measurements go on until something clearly ends them: a

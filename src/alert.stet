@@ -1,0 +1,85 @@
+// Reads one email as a controller's alert.
+import extra/mbox
+import extra/mime
+import ./fields { FieldError, Fields }
+import ./zones { Subgroup }
+
+// Each controller has its own chart, or several if it names them.
+pub data Chart { sender: Text, name: Text? }
+
+// `label` is the controller's own name or number for the subgroup.
+pub data Alert { chart: Chart, label: Text?, subgroup: Subgroup }
+
+pub data Unreadable { subject: Text?, reason: Text }
+
+pub type Outcome = point(Alert) | unreadable(Unreadable)
+
+type EmailError = malformed(Text) | cut_off | no_plain_text
+
+fn EmailError.reason(self) -> Text {
+  match self {
+    :malformed(how) => "the email is malformed: {how}"
+    :cut_off => "the file ends in the middle of a line, so a number may be cut short"
+    :no_plain_text => "the email has no plain text, and no measurements in its header"
+  }
+}
+
+// No email can make this fail, so a bad one never stops the rest from being read.
+pub fn read_message(message: mbox.Message) -> Outcome {
+  (email, problems) = mime.parse(message.bytes, mime.Limits {})
+  alert = read_alert(message, email, problems) catch e {
+    reason = match e {
+      EmailError(error) => error.reason()
+      FieldError(error) => error.reason()
+      mime.DecodeError(error) => EmailError.malformed(error.message).reason()
+    }
+
+    return :unreadable(Unreadable { subject: email.headers.get_text("subject"), reason })
+  }
+
+  :point(alert)
+}
+
+fn read_alert(message: mbox.Message, email: mime.Part, problems: [mime.RecoverableError]) -> Alert {
+  if problems.first() is some(problem) { fail EmailError.malformed("{problem}") }
+
+  // A multipart's closing boundary already shows that it's whole.
+  if not email.is_multipart and message.bytes.last() is some(last) and last != '\n' {
+    fail EmailError.cut_off
+  }
+
+  header = email.headers.fields().map(field => {
+    (field.name, mime.decode_header_text(field.unfolded_value()))
+  })
+
+  var fields = Fields.of_header(header)
+  text = plain_text(email)
+  if text.is_blank() and fields.get(:measurements) is none { fail EmailError.no_plain_text }
+  fields.merge(Fields.of_text(text))
+
+  Alert {
+    chart: Chart { sender: sender(message, email), name: fields.get(:chart) },
+    label: fields.get(:subgroup),
+    subgroup: fields.subgroup(),
+  }
+}
+
+fn plain_text(email: mime.Part) -> Text {
+  var text = ""
+  for part in email.body_parts("text/plain") {
+    if part.headers.content_type() != "text/plain" { continue }
+
+    // A damaged transfer encoding could drop digits, so it fails. A wrong charset can't, and often
+    // spoils only a sign such as ° on some other line.
+    _ = part.decoded_body_strict()
+    text.add("{part.text_lossy().trim_prefix("\u{FEFF}")}\n\n")
+  }
+
+  text
+}
+
+// If the header names nobody, the mbox's separator line does.
+fn sender(message: mbox.Message, email: mime.Part) -> Text {
+  mailboxes = mime.parse_mailboxes_strict(email.headers.get("from") else [])
+  (mailboxes.first()?.address else message.sender).lower_ascii()
+}

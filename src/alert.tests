@@ -1,0 +1,62 @@
+import codec
+
+const body = "Center line: 10\nSigma: 0.1\nMeasurements: 10.1, 10.25\n"
+
+fn outcome_of(email: [u8]) -> Outcome {
+  read_message(mbox.Message { bytes: copy email, sender: "envelope@plant.example" })
+}
+
+// Returns the subgroup's total and count, or why the email is unreadable.
+fn summary(email: [u8]) -> Text {
+  match outcome_of(email) {
+    :point(alert) => "{alert.subgroup.total.text()}/{alert.subgroup.count}"
+    :unreadable(unreadable) => unreadable.reason
+  }
+}
+
+fn chart_of(email: Str) -> Chart? {
+  if outcome_of(email) is :point(alert) { alert.chart } else { none }
+}
+
+const alternatives = "Content-Type: multipart/alternative; boundary=b\n\n--b\n\n{body}"
+  + "--b\nContent-Type: text/html\n\n<pre>\n{body}</pre>\n"
+
+test "the text is decoded, whichever way it was sent" {
+  expect summary("Subject: a\n\n{body}") == "20.35/2"
+  expect summary("Subject: a\n\n{body}".replace("\n", "\r\n")) == "20.35/2"
+  expect summary("Subject: a\n\n\u{FEFF}{body}") == "20.35/2"
+  expect summary("Content-Transfer-Encoding: base64\n\n{codec.base64(body.trim())}\n") == "20.35/2"
+  expect summary(
+    "Content-Transfer-Encoding: quoted-printable\n\n20 =B0C\n" + body.replace(".25", "=2E2=\n5")
+  ) == "20.35/2"
+  expect summary("{alternatives}--b--") == "20.35/2"
+}
+
+test "fields can be in the header, or in both places if they agree" {
+  expect summary("X-Center-Line: 10\nSigma: 0.1\nx-measurements: 10.1,\n 10.25\n\n") == "20.35/2"
+  expect summary("X-Center-Line: 10\nX-Sigma: 0.1\n\nMeasurements: 10.1, 10.25\n") == "20.35/2"
+  expect summary("X-Sigma: 0.1\n\n{body}") == "20.35/2"
+  expect summary("X-Sigma: 0.2\n\n{body}") == "the header and the text disagree about Sigma"
+  expect summary("X-Sigma: 0.1\nX-Sigma: 0.2\n\n{body}") == "Sigma is given more than once"
+}
+
+test "a damaged email is unreadable, even if its numbers look fine" {
+  expect summary("Subject: a\n\n{body[..body.size - 2]}") == EmailError.cut_off.reason()
+  expect summary(alternatives).starts_with("the email is malformed: ")
+  expect summary("From: <a@plant.example\n\n{body}")
+    == "the email is malformed: an address has a < with no >"
+  expect summary("Content-Transfer-Encoding: base64\n\n{codec.base64(body)}\n*?\n")
+    == "the email is malformed: a part's Base64, quoted-printable or uuencode is damaged"
+}
+
+test "an email that isn't an alert is unreadable" {
+  expect outcome_of("Subject: =?utf-8?Q?Caf=C3=A9?=\n\nLunch?\n")
+    == :unreadable(Unreadable { subject: "Café", reason: "no value for Measurements" })
+  expect summary(each("", "Content-Type: text/html\n\n{body}")) == EmailError.no_plain_text.reason()
+}
+
+test "a chart is known by its sender's address and its name" {
+  expect chart_of("From: Line 3 <Line3@Plant.example>\n\nChart: Bore\n{body}")
+    == Chart { sender: "line3@plant.example", name: "Bore" }
+  expect chart_of("Subject: a\n\n{body}") == Chart { sender: "envelope@plant.example", name: none }
+}
