@@ -17,8 +17,14 @@ pub fn Zone.is_beyond(self, side: Side, sigmas: Sigmas) -> Bool {
 pub data Subgroup { total: Number, count: Size, center_line: Number, sigma: Number }
   where count > 0 and sigma.units.sign() > 0
 
+fn Subgroup.places(self) -> Size { max(@total.places, max(@center_line.places, @sigma.places)) }
+
+// This is only for showing. It keeps an extra place for each digit of the count, which is enough
+// that a mean beyond a boundary never appears to be on it.
+pub fn Subgroup.rounded_mean(self) -> Number { @total.div(@count, @places() + "{@count}".size) }
+
 pub fn Subgroup.zone(self) -> Zone {
-  places = max(@total.places, max(@center_line.places, @sigma.places))
+  places = @places()
   zone_of_mean(
     @total.units_at(places),
     @count,

@@ -22,3 +22,16 @@ test "a mean that's barely past a boundary is in the outer zone" {
   expect zone("30.90000000000000000000001", count: 3) == :beyond(:above, 3)
   expect zone("-1e999") == :beyond(:below, 3)
 }
+
+type Count = Int where 1 <= it <= 2000
+type Tenths = Int where -3 <= it <= 3
+
+test "the mean that's shown is in the same zone as the exact one" (
+  count: Count,
+  boundary: Tenths,
+  nudge: Tenths,
+) {
+  total = parsed("{count * (100 + boundary) + nudge}e-1")
+  exact = Subgroup { total, count, center_line: parsed("10"), sigma: parsed("0.1") }
+  expect zone(exact.rounded_mean().text()) == exact.zone()
+}
