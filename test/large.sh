@@ -1,0 +1,22 @@
+#!/bin/sh
+# Runs the built program on far more than a shift: 100,000 alerts, and one with 500,000 measurements.
+set -eu
+
+awk 'BEGIN {
+  for (i = 1; i <= 100000; i++) {
+    printf "From line%d@plant.example Thu Jan  7 06:00:00 2027\nSubject: Alert\n\n", i % 10
+    printf "Center line: 10\nSigma: 0.1\nMeasurements: 10.4, 10.5, 10.6\n\n"
+  }
+  printf "From wide@plant.example Thu Jan  7 06:00:00 2027\nSubject: Alert\n\n"
+  printf "Center line: 10\nSigma: 0.1\nMeasurements:\n"
+  for (i = 1; i <= 250000; i++) printf "10.1 10.5\n"
+}' > in
+
+code=0
+"$PROGRAM" in > out || code=$?
+[ "$code" = 1 ]
+
+# Every small alert is beyond 3 sigma, so the rules fire on every 1st, 2nd, 4th and 8th. The wide
+# one's mean is exactly on the 3 sigma boundary.
+expected='100,001 messages: 100,001 points on 11 charts, 0 unreadable. 187,500 signals.'
+[ "$(tail -n 1 out)" = "$expected" ] || { tail -n 1 out; exit 1; }
