@@ -20,3 +20,24 @@
 4. A mean that's exactly on a zone boundary counts in the inner zone.
 5. Signals name points in the order of the messages in the file.
 6. Every message is either used as a point or reported as unreadable.
+
+## Other rules
+- Messages are numbered from 1 in the order of the file. Their dates are ignored.
+- A signal fires as soon as it has enough points, even at the start of a chart, and names only those
+  that are beyond its boundary. So 16 in a row are two signals of rule 4, and 15 are one.
+- Signals are printed in the order of their last points, and then by rule.
+- A mean that's exactly on the center line is on neither side, and breaks a run of eight.
+- Each point is judged by the limits in its own email. A change of limits doesn't restart a run.
+- An unreadable email isn't a point, so it neither joins a run nor breaks it.
+- The sender is the From address, in any case, or the mbox separator's if there's no From.
+- Case, spaces, hyphens and underscores don't matter in a field's name, and "Centre line" works too.
+- Measurements go on over lines until a blank line, a `--` line or another `Name: value` line. They
+  have one kind of separator throughout, and one bad measurement makes the email unreadable.
+- A number has a decimal point and no unit, and may have an exponent up to ±999 and up to 5,000
+  digits. A comma always separates, so `10,5` alone is two measurements.
+- An email is unreadable if it gives a field twice in its text or twice in its header, if the two
+  disagree, if its sigma isn't above zero, or if its MIME structure or encoding is damaged.
+- If the file ends in the middle of a line, its last email is unreadable, unless it's a complete
+  multipart.
+- HTML and attachments aren't read.
+- A mean is rounded only for printing, and never onto a boundary that it's beyond.
