@@ -51,10 +51,11 @@ pub fn find_signals(rule: Rule, side: Side, chart: [Zone]) -> List<List<Size>> {
     if breaks(rule, side, chart, points) { is_signaled(signals, points[0]) }
   } by {
     if breaks(rule, side, chart, points) {
+      // The first point is an outlier, and it starts a cluster with the outliers right after it.
       prove outliers.has(points[0])
       at = outliers.find(points[0]) else 0
       neighbors_are_closest(outliers, at, points, rule.needed - 1)
-      prove starts_cluster(outliers, at, rule)
+      prove starts_cluster(outliers, at, rule)  // So the loop's invariant applies to it.
     }
   }
 
@@ -117,10 +118,7 @@ proof fn neighbors_are_closest(outliers: [Size], at: Int, points: [Size], step: 
   require 0 <= step < points.size, 0 <= at < outliers.size, outliers[at] == points[0]
   claim at + step < outliers.size and outliers[at + step] <= points[step]
 
-  if step > 0 {
-    neighbors_are_closest(outliers, at, points, step - 1)
-    prove outliers.has(points[step])
-  }
+  if step > 0 { neighbors_are_closest(outliers, at, points, step - 1) }
 }
 
 // With the claims of `find_signals`, this keeps a point out of a rule's signals on the other side.
