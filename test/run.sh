@@ -31,6 +31,12 @@ alert 10.31 >> in
 expect_exit 1 "$PROGRAM" - < in
 expect_text out '2 messages: 2 points on 1 chart, 0 unreadable. 2 signals.'
 
+# A report that was lost mustn't look like a finished one.
+if [ -w /dev/full ]; then
+  expect_exit 2 sh -c '"$PROGRAM" in > /dev/full'
+  expect_text err 'the report is incomplete'
+fi
+
 expect_exit 2 "$PROGRAM" missing
 expect_text err 'no such file or folder'
 
