@@ -1,5 +1,6 @@
 // These tests run the real main on a simulated machine.
 import server/scenarios { CommandResult, run_command }
+import ./model
 
 const example: [u8] = embed "../examples/shift.mbox"
 
@@ -102,6 +103,18 @@ test "every signal is printed with its rule and all of its subgroups" with scena
     """
   with_tool(() => {
     expect run_command("-", input: input) == CommandResult { exit_code: 1, stdout: expected }
+  })
+}
+
+type Stretches = List<model.Stretch> where it.size <= 8
+
+test "the whole report and the exit code match a plain model's" (stretches: Stretches)
+    with scenarios {
+  messages = model.messages_of(stretches)
+  is_quiet = model.signals(messages).is_empty() and not messages.has(:junk)
+  with_tool(() => {
+    expect run_command("-", input: model.file(messages))
+      == CommandResult { exit_code: if is_quiet { 0 } else { 1 }, stdout: model.report(messages) }
   })
 }
 

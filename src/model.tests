@@ -1,0 +1,129 @@
+// A plain model of a shift, written from the spec. It shares no code with the program.
+
+// Some of these have the same sender, and some have the same name.
+pub table Source | sender: Str | chart_name: Str? {
+  a_unnamed      | "a@x"       | none
+  a_bore         | "a@x"       | "Bore"
+  a_depth        | "a@x"       | "Depth"
+  b_bore         | "b@x"       | "Bore"
+}
+
+// A mean is given in half sigmas from the center line, so that it's often on a boundary.
+pub type HalfSigmas = Int where -7 <= it <= 7
+pub type Message = mean(Source, HalfSigmas) | junk
+
+// Repeating one or two messages makes the long runs that rules 3 and 4 need.
+pub type Repeats = Int where 1 <= it <= 9
+pub type Stretch = (Message, Message?, Repeats)
+
+pub fn messages_of(stretches: [Stretch]) -> List<Message> {
+  var messages = List<Message>()
+  for (first, second, repeats) in stretches {
+    for _ in 0..repeats {
+      messages.push(first)
+      if second is some(message) { messages.push(message) }
+    }
+  }
+
+  messages
+}
+
+// Each signal is its rule's number, its side and its messages.
+pub type Summary = (Int, Text, List<Int>)
+
+// What an engineer does by hand: plot each mean, look back over each rule's window, and cross off
+// the points of a signal.
+pub fn signals(messages: [Message]) -> List<Summary> {
+  var found = List<Summary>(), charts = Map<Source, List<(Int, Int)>>(), used = Set<(Int, Int)>()
+  for at, message in messages {
+    :mean(source, halves) = message else continue
+    edit plotted = charts.get_or_insert(source, [])
+    plotted.push((at + 1, halves))
+    for (rule, needed, window, sigmas) in [(1, 1, 1, 3), (2, 2, 3, 2), (3, 4, 5, 1), (4, 8, 8, 0)] {
+      for (side, sign) in [("above", 1), ("below", -1)] {
+        fresh = plotted.last_items(window)
+          .filter(((number, mean)) => sign * mean > 2 * sigmas and not used.has((rule, number)))
+          .map(((number, _)) => number)
+        if fresh.size < needed { continue }
+        for number in fresh { _ = used.add((rule, number)) }
+        found.push((rule, side, fresh))
+      }
+    }
+  }
+
+  found
+}
+
+// Each message has limits of its own, so a point that's shown or judged with another's is noticed.
+fn center_line(number: Int) -> Int { 10 * number - 50 }
+
+fn half_sigma(number: Int) -> Int { 1 + number % 3 }
+
+fn mean(number: Int, halves: HalfSigmas) -> Int {
+  center_line(number) + halves * half_sigma(number)
+}
+
+// Returns the mbox that holds these messages.
+pub fn file(messages: [Message]) -> Text {
+  var text = ""
+  for at, message in messages {
+    number = at + 1
+    text.add("From mailer@x Thu Jan  7 06:00:00 2027\nSubject: Email {number}\n")
+    match message {
+      :junk => text.add("\nLunch?\n\n")
+      :mean(source, halves) => {
+        text.add("From: {source.sender}\n\n")
+        if source.chart_name is some(name) { text.add("Chart: {name}\n") }
+        text.add("Subgroup: S{number}\nCenter line: {center_line(number)}\n")
+        text.add("Sigma: {2 * half_sigma(number)}.0\n")
+        middle = mean(number, halves)
+        text.add("Measurements: {middle - 1}, {10 * middle + 3}e-1, {100 * middle + 70}e-2\n\n")
+      }
+    }
+  }
+
+  text
+}
+
+// Returns all that the program should print for these messages.
+pub fn report(messages: [Message]) -> Text {
+  found = signals(messages)
+  var text = "", sources = List<Source>(), unreadable = List<Text>()
+  for signal in found { text.add(signal_text(messages, signal)) }
+  for at, message in messages {
+    match message {
+      :mean(source, _) => sources.push(source)
+      :junk =>
+        unreadable.push("  message {at + 1}, \"Email {at + 1}\": no value for Measurements\n")
+    }
+  }
+
+  if not unreadable.is_empty() { text.add("Unreadable emails\n{unreadable.join("")}\n") }
+  text.add("{counted(messages.size, "message")}: {counted(sources.size, "point")} ")
+  text.add("on {counted(Set.of(sources).size, "chart")}, {unreadable.size} unreadable. ")
+  text + "{counted(found.size, "signal")}.\n"
+}
+
+fn signal_text(messages: [Message], signal: Summary) -> Text {
+  (rule, side, numbers) = signal
+  titles = [
+    "one point beyond 3 sigma",
+    "two of three beyond 2 sigma",
+    "four of five beyond 1 sigma",
+    "eight in a row",
+  ]
+
+  var chart = "", points = ""
+  for number in numbers {
+    :mean(source, halves) = messages[number - 1] else panic("a signal names only points")
+    chart = "{source.chart_name else "the chart"} from {source.sender}"
+    points.add("  message {number}, subgroup S{number}: mean {mean(number, halves)} ")
+    points.add("(center line {center_line(number)}, sigma {2 * half_sigma(number)})\n")
+  }
+
+  "Rule {rule}: {titles[rule - 1]}, {side} the center line, on {chart}\n{points}\n"
+}
+
+fn counted(count: Int, noun: Str) -> Text {
+  if count == 1 { "1 {noun}" } else { "{count.with_commas()} {noun}s" }
+}
