@@ -4,6 +4,20 @@ import big
 // The value is `units` divided by 10 to the power `places`.
 pub data Number { units: big.Integer, places: Size }
 
+// The number's value times 10 to the power `places`, which is whole if it has no more places than
+// that. Claims compare and add numbers this way.
+pub spec fn Number.scaled(self, places: Int) -> Int {
+  @units.value() * Int(10).power(places - @places)
+}
+
+// Each further place multiplies a scaled number by ten.
+pub proof fn rescale(number: Number, from: Int, to: Int) {
+  require number.places <= from <= to
+  claim number.scaled(to) == number.scaled(from) * Int(10).power(to - from)
+
+  power_of_sum(10, from - number.places, to - from)
+}
+
 // This covers any float that a controller can print. Without a limit, a few bytes such as
 // 1e9999999999 would take gigabytes.
 const max_exponent = 999
@@ -35,6 +49,7 @@ fn power_of_ten(exponent: Size) -> big.Integer { big.Integer.from_int(10).pow(ex
 // Returns the value as a whole number of units that have this many decimal places.
 pub fn Number.units_at(self, places: Size) -> big.Integer {
   require places >= @places
+  claim result.value() == @scaled(places)
 
   @units.mul(power_of_ten(places - @places))
 }

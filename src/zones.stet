@@ -23,8 +23,48 @@ fn Subgroup.places(self) -> Size { max(@total.places, max(@center_line.places, @
 // that a mean beyond a boundary never appears to be on it.
 pub fn Subgroup.rounded_mean(self) -> Number { @total.div(@count, @places() + "{@count}".size) }
 
+// Whether the exact mean is strictly more than `sigmas` sigma from the center line, on this side.
+pub spec fn Subgroup.is_past(self, side: Side, sigmas: Sigmas) -> Bool {
+  @is_past_at(side, sigmas, @total.places + @center_line.places + @sigma.places)
+}
+
+spec fn Subgroup.is_past_at(self, side: Side, sigmas: Sigmas, places: Int) -> Bool {
+  total = @total.scaled(places)
+  center = @center_line.scaled(places)
+  distance = sigmas * @sigma.scaled(places)
+  match side {
+    :above => total > @count * (center + distance)
+    :below => total < @count * (center - distance)
+  }
+}
+
+// Any scale on which the three numbers are whole gives the same answer.
+proof fn scale_is_ignored(subgroup: Subgroup, side: Side, sigmas: Sigmas, places: Size) {
+  require subgroup.total.places <= places, subgroup.center_line.places <= places
+  require subgroup.sigma.places <= places
+  require places <= subgroup.total.places + subgroup.center_line.places + subgroup.sigma.places
+  claim subgroup.is_past_at(side, sigmas, places) == subgroup.is_past(side, sigmas)
+
+  finer = subgroup.total.places + subgroup.center_line.places + subgroup.sigma.places
+  number.rescale(subgroup.total, places, finer)
+  number.rescale(subgroup.center_line, places, finer)
+  number.rescale(subgroup.sigma, places, finer)
+  prove Int(10).power(finer - places) > 0
+}
+
 pub fn Subgroup.zone(self) -> Zone {
+  // A mean that's exactly on a boundary is in the inner zone, however its numbers were written.
+  claim every side: Side {
+    every sigmas: Sigmas { result.is_beyond(side, sigmas) == @is_past(side, sigmas) }
+  }
+
   places = @places()
+  prove every side: Side {
+    every sigmas: Sigmas { @is_past_at(side, sigmas, places) == @is_past(side, sigmas) }
+  } by {
+    scale_is_ignored(self, side, sigmas, places)
+  }
+
   zone_of_mean(
     @total.units_at(places),
     @count,
