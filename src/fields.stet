@@ -105,15 +105,11 @@ fn Fields.required(self, field: Field) -> Text { @get(field) else fail FieldErro
 pub fn Fields.subgroup(self) -> Subgroup {
   list = @required(:measurements)
   measurements = split_measurements(list).map(text => parse_number(:measurements, text))
-  [first, ..] = measurements else panic("a value that isn't blank has an item")
-  var total = first
-  for measurement in measurements[1..] { total = total.add(measurement) }
-
   center_line = parse_number(:center_line, @required(:center_line))
   sigma = parse_number(:sigma, @required(:sigma))
   if sigma.units.sign() <= 0 { fail FieldError.sigma_not_positive }
 
-  Subgroup { total, count: measurements.size, center_line, sigma }
+  Subgroup.of(measurements, center_line, sigma)
 }
 
 // A list has one kind of separator throughout. That way, decimal commas as in "10,1, 10,2" are

@@ -7,15 +7,15 @@ pub data Number { units: big.Integer, places: Size }
 // The number's value times 10 to the power `places`, which is whole if it has no more places than
 // that. Claims compare and add numbers this way.
 pub spec fn Number.scaled(self, places: Int) -> Int {
-  @units.value() * Int(10).power(places - @places)
+  @units.value() * big.power(10, places - @places)
 }
 
 // Each further place multiplies a scaled number by ten.
 pub proof fn rescale(number: Number, from: Int, to: Int) {
   require number.places <= from <= to
-  claim number.scaled(to) == number.scaled(from) * Int(10).power(to - from)
+  claim number.scaled(to) == number.scaled(from) * big.power(10, to - from)
 
-  power_of_sum(10, from - number.places, to - from)
+  big.exponents_add(10, from - number.places, to - from)
 }
 
 // This covers any float that a controller can print. Without a limit, a few bytes such as
@@ -55,7 +55,23 @@ pub fn Number.units_at(self, places: Size) -> big.Integer {
 }
 
 pub fn Number.add(self, other: Number) -> Number {
+  // Nothing is rounded.
+  claim result.places == max(@places, other.places)
+  claim every finer: Size {
+    if finer >= result.places { result.scaled(finer) == @scaled(finer) + other.scaled(finer) }
+  }
+
   places = max(@places, other.places)
+  prove every finer: Size {
+    if finer >= places {
+      (@scaled(places) + other.scaled(places)) * big.power(10, finer - places)
+        == @scaled(finer) + other.scaled(finer)
+    }
+  } by {
+    rescale(self, places, finer)
+    rescale(other, places, finer)
+  }
+
   Number { units: @units_at(places).add(other.units_at(places)), places }
 }
 

@@ -37,3 +37,19 @@ test "a number's text reads back as the same value" (units: Int, places: u8) {
   number = Number { units: big.Integer.from_int(units), places }
   expect parsed(number.text()).units_at(places) == number.units
 }
+
+type Exponent = Int where -12 <= it <= 12
+type Places = Int where 0 <= it <= 12
+
+test "the sign, the point and the exponent work together" (
+  units: i32,
+  places: Places,
+  exponent: Exponent,
+) {
+  digits = Int(units).abs().zero_pad(places)
+  point = digits.size - places
+  sign = if units < 0 { "-" } else { each("", "+") }
+  number = parsed("{sign}{digits[..point]}.{digits[point..]}{each("e", "E")}{exponent}")
+  expect number.units_at(24)
+    == big.Integer.parse_decimal("{units}" + "0".repeat(24 - places + exponent))
+}

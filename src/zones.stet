@@ -17,6 +17,35 @@ pub fn Zone.is_beyond(self, side: Side, sigmas: Sigmas) -> Bool {
 pub data Subgroup { total: Number, count: Size, center_line: Number, sigma: Number }
   where count > 0 and sigma.units.sign() > 0
 
+pub fn Subgroup.of(measurements: [Number], center_line: Number, sigma: Number) -> Subgroup {
+  require measurements.size > 0 and sigma.units.sign() > 0
+
+  // Every measurement counts once, with all of its digits.
+  claim result.count == measurements.size
+  claim every measurement in measurements { measurement.places <= result.total.places }
+  claim every places: Size {
+    if places >= result.total.places {
+      result.total.scaled(places) == measurements.sum(measurement => measurement.scaled(places))
+    }
+  }
+
+  claim result.center_line == center_line and result.sigma == sigma
+
+  var total = measurements[0]
+  for at in 1..measurements.size {
+    invariant every measurement in measurements[..at] { measurement.places <= total.places }
+    invariant every places: Size {
+      if places >= total.places {
+        total.scaled(places) == measurements[..at].sum(measurement => measurement.scaled(places))
+      }
+    }
+
+    total = total.add(measurements[at])
+  }
+
+  Subgroup { total, count: measurements.size, center_line, sigma }
+}
+
 fn Subgroup.places(self) -> Size { max(@total.places, max(@center_line.places, @sigma.places)) }
 
 // This is only for showing. It keeps an extra place for each digit of the count, which is enough
@@ -49,7 +78,7 @@ proof fn scale_is_ignored(subgroup: Subgroup, side: Side, sigmas: Sigmas, places
   number.rescale(subgroup.total, places, finer)
   number.rescale(subgroup.center_line, places, finer)
   number.rescale(subgroup.sigma, places, finer)
-  prove Int(10).power(finer - places) > 0
+  prove big.power(10, finer - places) > 0
 }
 
 pub fn Subgroup.zone(self) -> Zone {
