@@ -79,7 +79,7 @@ fn points_beyond(chart: [Zone], side: Side, sigmas: Sigmas) -> List<Size> {
 
 // What it means for these points to break a rule. The numbers are the spec's, and are kept apart
 // from the table's so that a slip in either is caught.
-spec fn breaks(rule: Rule, side: Side, chart: [Zone], points: [Size]) -> Bool {
+pub spec fn breaks(rule: Rule, side: Side, chart: [Zone], points: [Size]) -> Bool {
   match rule {
     :one_point => is_cluster(points, 1, 1) and are_beyond(chart, points, side, 3)
     :two_of_three => is_cluster(points, 2, 3) and are_beyond(chart, points, side, 2)

@@ -1,7 +1,9 @@
 // A shift's messages, numbered from 1 in the order of the file, and the signals among them.
-import ./alert { Alert, Outcome, Unreadable }
+part proofs/shift
+
+import ./alert { Alert, Chart, Outcome, Unreadable }
 import ./run_rules { Rule }
-import ./zones { Side }
+import ./zones { Side, Sigmas, Zone }
 
 pub data Point { message: Size, alert: Alert }
 pub data Skipped { message: Size, email: Unreadable }
@@ -15,7 +17,7 @@ pub type Shift { pub readonly points: List<Point> = [], pub readonly skipped: Li
   }
   // The points are in the order of their messages.
   claim every point in @points { point.message <= @points.size + @skipped.size }
-  claim every at in 1..@points.size { @points[at - 1].message < @points[at].message }
+  claim is_in_file_order(@points)
 
 pub fn Shift.new() -> Shift { Shift {} }
 
@@ -43,9 +45,21 @@ pub fn Shift.add(edit self, take outcome: Outcome) {
 
 // Returns the signals of every chart, in the order in which they were completed, and then by rule.
 pub fn Shift.signals(self) -> List<Signal> {
+  // Every signal is real, and names its points in the order of the file.
+  claim are_real(result, @points)
+
   var signals = List<Signal>()
-  for _, points in @points.group_by(point => point.alert.chart) {
-    signals.append(chart_signals(points))
+  for chart, points in @points.group_by(point => point.alert.chart) {
+    invariant are_real(signals, @points)
+
+    prove identical(points, on_chart(@points, chart))
+    proof chart_is_in_order(@points, chart)
+    found = chart_signals(points)
+    prove every signal in found { breaks(@points, signal.rule, signal.side, signal.points) } by {
+      other_charts_are_ignored(@points, chart, signal.rule, signal.side, signal.points)
+    }
+
+    signals.append(found)
   }
 
   signals.sort_by(signal => (signal.points[signal.points.size - 1].message, signal.rule.number))
@@ -53,15 +67,79 @@ pub fn Shift.signals(self) -> List<Signal> {
 }
 
 fn chart_signals(points: [Point]) -> List<Signal> {
+  proved require is_one_chart(points)
+  claim are_real(result, points)
+
   chart = points.map(point => point.alert.subgroup.zone())
   var signals = List<Signal>()
   for rule in Rule.all {
+    invariant are_real(signals, points)
+
     for side in Side.all {
-      for found in run_rules.find_signals(rule, side, chart) {
-        signals.push(Signal { rule, side, points: found.map(at => points[at]) })
-      }
+      invariant are_real(signals, points)
+
+      signals.append(rule_signals(rule, side, points, chart))
     }
   }
 
   signals
+}
+
+fn rule_signals(rule: Rule, side: Side, points: [Point], chart: [Zone]) -> List<Signal> {
+  proved require is_one_chart(points) and are_zones_of(chart, points)
+  claim are_real(result, points)
+
+  var signals = List<Signal>()
+  for found in run_rules.find_signals(rule, side, chart) {
+    invariant are_real(signals, points)
+
+    named = found.map(at => points[at])
+    proof indexes_break_alike(points, chart, rule, side, found, named)
+    signals.push(Signal { rule, side, points: named })
+  }
+
+  signals
+}
+
+// What it means for these points, of all that were plotted in a shift, to break a rule. It's
+// written from the spec, and uses neither the table of rules nor the zones.
+spec fn breaks(plotted: [Point], rule: Rule, side: Side, points: [Point]) -> Bool {
+  match rule {
+    :one_point => is_cluster(plotted, points, 1, 1) and are_past(points, side, 3)
+    :two_of_three => is_cluster(plotted, points, 2, 3) and are_past(points, side, 2)
+    :four_of_five => is_cluster(plotted, points, 4, 5) and are_past(points, side, 1)
+    :eight_in_a_row => is_cluster(plotted, points, 8, 8) and are_past(points, side, 0)
+  }
+}
+
+// The points are `count` out of `out_of` in a row on one chart.
+spec fn is_cluster(plotted: [Point], points: [Point], count: Int, out_of: Int) -> Bool {
+  points.size == count > 0
+    and is_one_chart(points)
+    and (every point in points { plotted.has(point) })
+    and position(plotted, points[count - 1]) - position(plotted, points[0]) < out_of
+}
+
+// How many points came before this one on its own chart.
+spec fn position(plotted: [Point], point: Point) -> Int {
+  plotted.count(other => other.alert.chart == point.alert.chart and other.message < point.message)
+}
+
+spec fn are_past(points: [Point], side: Side, sigmas: Sigmas) -> Bool {
+  every point in points { point.alert.subgroup.is_past(side, sigmas) }
+}
+
+// The points have the same sender and chart name, and are in the order of the file.
+spec fn is_one_chart(points: [Point]) -> Bool {
+  is_in_file_order(points) and every point in points { point.alert.chart == points[0].alert.chart }
+}
+
+spec fn is_in_file_order(points: [Point]) -> Bool {
+  every later in 0..points.size {
+    every earlier in 0..later { points[earlier].message < points[later].message }
+  }
+}
+
+spec fn are_real(signals: [Signal], plotted: [Point]) -> Bool {
+  every signal in signals { breaks(plotted, signal.rule, signal.side, signal.points) }
 }
