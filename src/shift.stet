@@ -48,15 +48,26 @@ pub fn Shift.signals(self) -> List<Signal> {
   // Every signal is real, and names its points in the order of the file.
   claim are_real(result, @points)
 
+  // No message is in two signals of the same rule, even on different sides.
+  claim share_no_point(result)
+
   var signals = List<Signal>()
-  for chart, points in @points.group_by(point => point.alert.chart) {
-    invariant are_real(signals, @points)
+  charts = @points.group_by(point => point.alert.chart)
+  for chart, points in charts {
+    invariant are_real(signals, @points) and share_no_point(signals)
+    invariant every signal in signals { not _rest.has(signal.points[0].alert.chart) }
 
     prove identical(points, on_chart(@points, chart))
     proof chart_is_in_order(@points, chart)
     found = chart_signals(points)
     prove every signal in found { breaks(@points, signal.rule, signal.side, signal.points) } by {
       other_charts_are_ignored(@points, chart, signal.rule, signal.side, signal.points)
+    }
+
+    prove every a in signals {
+      every b in found { are_apart(a, b) }
+    } by {
+      charts_and_sides_are_apart(@points, a, b)
     }
 
     signals.append(found)
@@ -68,18 +79,24 @@ pub fn Shift.signals(self) -> List<Signal> {
 
 fn chart_signals(points: [Point]) -> List<Signal> {
   proved require is_one_chart(points)
-  claim are_real(result, points)
+  claim are_real(result, points) and share_no_point(result)
 
   chart = points.map(point => point.alert.subgroup.zone())
   var signals = List<Signal>()
-  for rule in Rule.all {
-    invariant are_real(signals, points)
+  for at, rule in Rule.all {
+    invariant are_real(signals, points) and share_no_point(signals)
+    invariant every signal in signals { Int(signal.rule) < at }
 
-    for side in Side.all {
-      invariant are_real(signals, points)
-
-      signals.append(rule_signals(rule, side, points, chart))
+    above = rule_signals(rule, :above, points, chart)
+    below = rule_signals(rule, :below, points, chart)
+    prove every a in above {
+      every b in below { are_apart(a, b) }
+    } by {
+      charts_and_sides_are_apart(points, a, b)
     }
+
+    signals.append(above)
+    signals.append(below)
   }
 
   signals
@@ -87,11 +104,18 @@ fn chart_signals(points: [Point]) -> List<Signal> {
 
 fn rule_signals(rule: Rule, side: Side, points: [Point], chart: [Zone]) -> List<Signal> {
   proved require is_one_chart(points) and are_zones_of(chart, points)
-  claim are_real(result, points)
+  claim every signal in result { signal.rule == rule and signal.side == side }
+  claim are_real(result, points) and share_no_point(result)
 
   var signals = List<Signal>()
-  for found in run_rules.find_signals(rule, side, chart) {
+  found_signals = run_rules.find_signals(rule, side, chart)
+  for done, found in found_signals {
     invariant are_real(signals, points)
+    invariant signals.size == done and every i in 0..done {
+      signals[i].rule == rule
+        and signals[i].side == side
+        and are_at(signals[i].points, points, found_signals[i])
+    }
 
     named = found.map(at => points[at])
     proof indexes_break_alike(points, chart, rule, side, found, named)
@@ -142,4 +166,16 @@ spec fn is_in_file_order(points: [Point]) -> Bool {
 
 spec fn are_real(signals: [Signal], plotted: [Point]) -> Bool {
   every signal in signals { breaks(plotted, signal.rule, signal.side, signal.points) }
+}
+
+spec fn share_no_point(signals: [Signal]) -> Bool {
+  every later in 0..signals.size {
+    every earlier in 0..later { are_apart(signals[earlier], signals[later]) }
+  }
+}
+
+spec fn are_apart(a: Signal, b: Signal) -> Bool {
+  a.rule != b.rule or every x in a.points {
+    every y in b.points { x.message != y.message }
+  }
 }

@@ -15,6 +15,12 @@ spec fn are_zones_of(chart: [Zone], points: [Point]) -> Bool {
   }
 }
 
+spec fn are_at(named: [Point], points: [Point], indexes: [Size]) -> Bool {
+  named.size == indexes.size and every at in 0..indexes.size {
+    indexes[at] < points.size and named[at] == points[indexes[at]]
+  }
+}
+
 proof fn chart_is_in_order(plotted: [Point], chart: Chart) {
   require is_in_file_order(plotted)
   claim is_one_chart(on_chart(plotted, chart))
@@ -35,11 +41,7 @@ proof fn indexes_break_alike(
   indexes: [Size],
   named: [Point],
 ) {
-  require is_one_chart(points), are_zones_of(chart, points), named.size == indexes.size
-  require every at in 0..indexes.size {
-    indexes[at] < points.size and named[at] == points[indexes[at]]
-  }
-
+  require is_one_chart(points), are_zones_of(chart, points), are_at(named, points, indexes)
   claim run_rules.breaks(rule, side, chart, indexes) == breaks(points, rule, side, named)
 
   if indexes.size > 0 {
@@ -57,4 +59,12 @@ proof fn other_charts_are_ignored(
 ) {
   claim breaks(on_chart(plotted, chart), rule, side, points)
     == (breaks(plotted, rule, side, points) and points[0].alert.chart == chart)
+}
+
+// A message is on just one chart, and on just one side of its center line.
+proof fn charts_and_sides_are_apart(plotted: [Point], a: Signal, b: Signal) {
+  require is_in_file_order(plotted)
+  require breaks(plotted, a.rule, a.side, a.points), breaks(plotted, b.rule, b.side, b.points)
+  require a.side != b.side or a.points[0].alert.chart != b.points[0].alert.chart
+  claim are_apart(a, b)
 }
