@@ -26,16 +26,16 @@ pub fn find_signals(rule: Rule, side: Side, chart: [Zone]) -> List<List<Size>> {
     }
   }
 
-  // No signal is missed: of any points that break the rule, the first is in a signal.
-  claim every points: List<Size> {
-    if breaks(rule, side, chart, points) { is_signaled(result, points[0]) }
-  }
+  // No signal is missed or late.
+  claim misses_nothing(result, rule, side, chart)
 
   outliers = points_beyond(chart, side, rule.sigmas)
   var signals = List<List<Size>>(), next = 0
   while next + rule.needed <= outliers.size {
     invariant every at in 0..next {
-      if starts_cluster(outliers, at, rule) { is_signaled(signals, outliers[at]) }
+      if starts_cluster(outliers, at, rule) {
+        is_signaled(signals, outliers[at], outliers[at + rule.needed - 1])
+      }
     }
 
     end = next + rule.needed
@@ -48,7 +48,9 @@ pub fn find_signals(rule: Rule, side: Side, chart: [Zone]) -> List<List<Size>> {
   }
 
   prove every points: List<Size> {
-    if breaks(rule, side, chart, points) { is_signaled(signals, points[0]) }
+    if breaks(rule, side, chart, points) {
+      is_signaled(signals, points[0], points[points.size - 1])
+    }
   } by {
     if breaks(rule, side, chart, points) {
       // The first point is an outlier, and it starts a cluster with the outliers right after it.
@@ -102,8 +104,17 @@ spec fn is_rising(points: [Size]) -> Bool {
   }
 }
 
-spec fn is_signaled(signals: [List<Size>], point: Size) -> Bool {
-  any signal in signals { signal.has(point) }
+// Of any points that break the rule, the first is in a signal that's complete by the last.
+pub spec fn misses_nothing(signals: [List<Size>], rule: Rule, side: Side, chart: [Zone]) -> Bool {
+  every points: List<Size> {
+    if breaks(rule, side, chart, points) {
+      is_signaled(signals, points[0], points[points.size - 1])
+    }
+  }
+}
+
+pub spec fn is_signaled(signals: [List<Size>], point: Size, deadline: Size) -> Bool {
+  any signal in signals { signal.has(point) and signal[signal.size - 1] <= deadline }
 }
 
 spec fn starts_cluster(outliers: [Size], at: Int, rule: Rule) -> Bool {

@@ -51,25 +51,26 @@ pub fn Shift.signals(self) -> List<Signal> {
   // No message is in two signals of the same rule, even on different sides.
   claim share_no_point(result)
 
+  // No signal is missed or late, on any chart.
+  claim every run: Signal { covers(result, @points, run) }
+
+  // The signals are in the order of their last points, and then by rule.
+  claim every at in 1..result.size { are_in_order(result[at - 1], result[at]) }
+
   var signals = List<Signal>()
   charts = @points.group_by(point => point.alert.chart)
   for chart, points in charts {
     invariant are_real(signals, @points) and share_no_point(signals)
     invariant every signal in signals { not _rest.has(signal.points[0].alert.chart) }
+    invariant every run: Signal {
+      _rest.has(run.points[0].alert.chart) or covers(signals, @points, run)
+    }
 
     prove identical(points, on_chart(@points, chart))
     proof chart_is_in_order(@points, chart)
     found = chart_signals(points)
-    prove every signal in found { breaks(@points, signal.rule, signal.side, signal.points) } by {
-      other_charts_are_ignored(@points, chart, signal.rule, signal.side, signal.points)
-    }
-
-    prove every a in signals {
-      every b in found { are_apart(a, b) }
-    } by {
-      charts_and_sides_are_apart(@points, a, b)
-    }
-
+    proof chart_signals_hold_in_shift(@points, chart, found)
+    proof apart_signals_join(@points, signals, found)
     signals.append(found)
   }
 
@@ -80,21 +81,18 @@ pub fn Shift.signals(self) -> List<Signal> {
 fn chart_signals(points: [Point]) -> List<Signal> {
   proved require is_one_chart(points)
   claim are_real(result, points) and share_no_point(result)
+  claim every run: Signal { covers(result, points, run) }
 
   chart = points.map(point => point.alert.subgroup.zone())
   var signals = List<Signal>()
   for at, rule in Rule.all {
     invariant are_real(signals, points) and share_no_point(signals)
     invariant every signal in signals { Int(signal.rule) < at }
+    invariant every run: Signal { Int(run.rule) >= at or covers(signals, points, run) }
 
     above = rule_signals(rule, :above, points, chart)
     below = rule_signals(rule, :below, points, chart)
-    prove every a in above {
-      every b in below { are_apart(a, b) }
-    } by {
-      charts_and_sides_are_apart(points, a, b)
-    }
-
+    proof apart_signals_join(points, above, below)
     signals.append(above)
     signals.append(below)
   }
@@ -106,20 +104,21 @@ fn rule_signals(rule: Rule, side: Side, points: [Point], chart: [Zone]) -> List<
   proved require is_one_chart(points) and are_zones_of(chart, points)
   claim every signal in result { signal.rule == rule and signal.side == side }
   claim are_real(result, points) and share_no_point(result)
+  claim every run: Signal {
+    if run.rule == rule and run.side == side { covers(result, points, run) }
+  }
 
-  var signals = List<Signal>()
-  found_signals = run_rules.find_signals(rule, side, chart)
-  for done, found in found_signals {
-    invariant are_real(signals, points)
-    invariant signals.size == done and every i in 0..done {
-      signals[i].rule == rule
-        and signals[i].side == side
-        and are_at(signals[i].points, points, found_signals[i])
-    }
+  found = run_rules.find_signals(rule, side, chart)
+  signals = found.map(indexes => Signal { rule, side, points: indexes.map(at => points[at]) })
+  prove every at in 0..signals.size { are_at(signals[at].points, points, found[at]) }
+  prove every at in 0..signals.size { breaks(points, rule, side, signals[at].points) } by {
+    indexes_break_alike(points, chart, rule, side, found[at], signals[at].points)
+  }
 
-    named = found.map(at => points[at])
-    proof indexes_break_alike(points, chart, rule, side, found, named)
-    signals.push(Signal { rule, side, points: named })
+  prove every run: Signal {
+    if run.rule == rule and run.side == side { covers(signals, points, run) }
+  } by {
+    run_is_found(points, chart, found, signals, run)
   }
 
   signals
@@ -178,4 +177,21 @@ spec fn are_apart(a: Signal, b: Signal) -> Bool {
   a.rule != b.rule or every x in a.points {
     every y in b.points { x.message != y.message }
   }
+}
+
+// If the run's points break its rule, the first of them is in a signal of that rule, which is
+// complete by the last of them.
+spec fn covers(signals: [Signal], plotted: [Point], run: Signal) -> Bool {
+  not breaks(plotted, run.rule, run.side, run.points) or any signal in signals {
+    signal.rule == run.rule
+      and signal.side == run.side
+      and signal.points.has(run.points[0])
+      and signal.points[signal.points.size - 1].message <= run.points[run.points.size - 1].message
+  }
+}
+
+spec fn are_in_order(a: Signal, b: Signal) -> Bool {
+  a_end = a.points[a.points.size - 1].message
+  b_end = b.points[b.points.size - 1].message
+  a_end < b_end or (a_end == b_end and Int(a.rule) <= Int(b.rule))
 }

@@ -21,6 +21,13 @@ spec fn are_at(named: [Point], points: [Point], indexes: [Size]) -> Bool {
   }
 }
 
+spec fn indexes_of(named: [Point], points: [Point]) -> [Size] {
+  require points.size <= 1 << 48, every point in named { points.has(point) }
+  claim are_at(named, points, result)
+
+  named.map(point => points.find(point) else 0)
+}
+
 proof fn chart_is_in_order(plotted: [Point], chart: Chart) {
   require is_in_file_order(plotted)
   claim is_one_chart(on_chart(plotted, chart))
@@ -67,4 +74,65 @@ proof fn charts_and_sides_are_apart(plotted: [Point], a: Signal, b: Signal) {
   require breaks(plotted, a.rule, a.side, a.points), breaks(plotted, b.rule, b.side, b.points)
   require a.side != b.side or a.points[0].alert.chart != b.points[0].alert.chart
   claim are_apart(a, b)
+}
+
+proof fn apart_signals_join(plotted: [Point], first: [Signal], second: [Signal]) {
+  require is_in_file_order(plotted), are_real(first, plotted), are_real(second, plotted)
+  require share_no_point(first), share_no_point(second)
+  require every a in first {
+    every b in second {
+      a.side != b.side or a.points[0].alert.chart != b.points[0].alert.chart
+    }
+  }
+
+  claim share_no_point(first + second)
+
+  prove every a in first {
+    every b in second { are_apart(a, b) }
+  } by {
+    charts_and_sides_are_apart(plotted, a, b)
+  }
+}
+
+proof fn chart_signals_hold_in_shift(plotted: [Point], chart: Chart, signals: [Signal]) {
+  require are_real(signals, on_chart(plotted, chart))
+  require every run: Signal { covers(signals, on_chart(plotted, chart), run) }
+  claim every signal in signals {
+    breaks(plotted, signal.rule, signal.side, signal.points)
+      and signal.points[0].alert.chart == chart
+  } by {
+    other_charts_are_ignored(plotted, chart, signal.rule, signal.side, signal.points)
+  }
+
+  claim every run: Signal {
+    if run.points[0].alert.chart == chart { covers(signals, plotted, run) }
+  } by {
+    other_charts_are_ignored(plotted, chart, run.rule, run.side, run.points)
+  }
+}
+
+// A run of points is also a run of indexes, which `find_signals` doesn't miss.
+proof fn run_is_found(
+  points: [Point],
+  chart: [Zone],
+  found: [List<Size>],
+  signals: [Signal],
+  run: Signal,
+) {
+  require is_one_chart(points), are_zones_of(chart, points), signals.size == found.size
+  require points.size <= 1 << 48  // No list in the code is longer, so an index fits in a Size.
+  require run_rules.misses_nothing(found, run.rule, run.side, chart)
+  require every at in 0..signals.size {
+    signals[at].rule == run.rule
+      and signals[at].side == run.side
+      and are_at(signals[at].points, points, found[at])
+  }
+
+  claim covers(signals, points, run)
+
+  if breaks(points, run.rule, run.side, run.points) {
+    indexes = indexes_of(run.points, points)
+    indexes_break_alike(points, chart, run.rule, run.side, indexes, run.points)
+    prove run_rules.is_signaled(found, indexes[0], indexes[indexes.size - 1])
+  }
 }
