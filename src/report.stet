@@ -4,16 +4,40 @@ import ./alert { Chart }
 import ./shift { Point, Shift, Signal, Skipped }
 
 pub fn lines(shift: Shift, signals: [Signal]) -> List<Text> {
+  // Each signal has its heading, and right below that a line for each of its points.
+  claim every at, signal in signals { shows(result, line_count(signals[..at]), heading(signal)) }
+  claim every at, signal in signals {
+    every row, point in signal.points {
+      shows(result, line_count(signals[..at]) + 1 + row, point_line(point))
+    }
+  }
+
+  // Each unreadable email has a line after those.
+  claim every row, skipped in shift.skipped {
+    shows(result, line_count(signals) + 1 + row, skipped_line(skipped))
+  }
+
   var report = List<Text>()
-  for signal in signals {
+  for at, signal in signals {
+    invariant report.size == line_count(signals[..at])
+    invariant every done in 0..at {
+      has_at(report, line_count(signals[..done]), heading(signals[done]))
+    }
+
+    invariant every done in 0..at {
+      every row, point in signals[done].points {
+        has_at(report, line_count(signals[..done]) + 1 + row, point_line(point))
+      }
+    }
+
     report.push(heading(signal))
-    for point in signal.points { report.push(point_line(point)) }
+    report.append(signal.points.map(point_line))
     report.push("")
   }
 
   if not shift.skipped.is_empty() {
     report.push("Unreadable emails")
-    for skipped in shift.skipped { report.push(skipped_line(skipped)) }
+    report.append(shift.skipped.map(skipped_line))
     report.push("")
   }
 
@@ -21,6 +45,17 @@ pub fn lines(shift: Shift, signals: [Signal]) -> List<Text> {
 
   // Text from an email mustn't forge a line of the report, or send commands to the terminal.
   report.map(line => printf.replace_control_chars(line))
+}
+
+// A signal takes a heading, a line for each point and a blank line.
+spec fn line_count(signals: [Signal]) -> Int { signals.sum(signal => signal.points.size + 2) }
+
+spec fn has_at(report: [Text], at: Int, line: Text) -> Bool {
+  0 <= at < report.size and report[at] == line
+}
+
+spec fn shows(report: [Text], at: Int, line: Text) -> Bool {
+  0 <= at < report.size and report[at] == printf.replace_control_chars(line)
 }
 
 fn heading(signal: Signal) -> Text {
