@@ -18,14 +18,30 @@ data Options {
 Options is cli.Cli { mbox as "MBOX" }
 
 fn read_shift(file: cli.FileOrDash) -> Shift {
+  // The file is read to its end, and the shift has as many messages as the reader found in it.
+  claim if succeeds {
+    last mbox.Reader.next returned none
+      and result.message_count() == mbox.Reader.next.calls.size - 1
+  }
+
   var input = io.reader_or_stdin(file.path()), reader = mbox.Reader.new(), shift = Shift.new()
 
   // Neither one huge email nor a wrong Content-Length may hide the messages after it.
   reader.max_message_bytes = system.no_limit
   reader.trusts_content_length = false
-  while reader.next(() => input.next()) is some(message) { shift.add(alert.read_message(message)) }
+  while reader.next(() => input.next()) is some(message) {
+    invariant shift.message_count() == mbox.Reader.next.calls.size
+
+    shift.add(alert.read_message(message))
+  }
 
   shift
+}
+
+fn print_lines(lines: [Text]) {
+  claim if succeeds { io.printed() == lines.flat_map(line => "{line}\n".bytes) }
+
+  io.with_stdout(print => for line in lines { print("{line}\n") })
 }
 
 fn main() -> u8 {
@@ -35,9 +51,7 @@ fn main() -> u8 {
   }
 
   signals = shift.signals()
-  io.with_stdout(print => {
-    for line in report.lines(shift, signals) { print("{line}\n") }
-  }) catch e {
+  print_lines(report.lines(shift, signals)) catch e {
     return io.report(2, "runrules: the report is incomplete: {e}")
   }
 
