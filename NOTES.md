@@ -33,6 +33,7 @@
 - Case, spaces, hyphens and underscores don't matter in a field's name, and "Centre line" works too.
 - Measurements go on over lines until a blank line, a `--` line or another `Name: value` line. They
   have one kind of separator throughout, and one bad measurement makes the email unreadable.
+- Text that's sent as `format=flowed; delsp=yes` has its wrapped lines joined before it's read.
 - A number has a decimal point and no unit, and may have an exponent up to ±999 and up to 5,000
   digits. A comma always separates, so `10,5` alone is two measurements.
 - An email is unreadable if it gives a field twice in its text or twice in its header, if the two

@@ -72,7 +72,32 @@ fn plain_text(email: mime.Part) -> Text {
     // A damaged transfer encoding could drop digits, so it fails. A wrong charset can't, and often
     // spoils only a sign such as ° on some other line.
     _ = part.decoded_body_strict()
-    text.add("{part.text_lossy().trim_prefix("\u{FEFF}")}\n\n")
+    decoded = part.text_lossy()
+    body = decoded.trim_prefix("\u{FEFF}")
+    text.add(if may_split_words(part.headers) { rejoined(body) } else { body })
+    text.add("\n\n")
+  }
+
+  text
+}
+
+// With these parameters, a mail program may break a line anywhere, even in a number (RFC 3676).
+fn may_split_words(headers: mime.Headers) -> Bool {
+  headers.param_lossy("content-type", "format")?.lower_ascii() == "flowed"
+    and headers.param_lossy("content-type", "delsp")?.lower_ascii() == "yes"
+}
+
+// A space at the end of a line marks such a break, and one at the start is only padding. Quoted
+// lines are left alone, since they hold no fields.
+fn rejoined(flowed: Str) -> Text {
+  var text = ""
+  for padded in flowed.lines() {
+    line = padded.strip_prefix(" ") else padded
+    if line.strip_suffix(" ") is some(start) and line != "-- " and not padded.starts_with(">") {
+      text.add(start)
+    } else {
+      text.add("{line}\n")
+    }
   }
 
   text

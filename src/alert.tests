@@ -60,3 +60,21 @@ test "a chart is known by its sender's address and its name" {
     == Chart { sender: "line3@plant.example", name: "Bore" }
   expect chart_of("Subject: a\n\n{body}") == Chart { sender: "envelope@plant.example", name: none }
 }
+
+test "a number that a mail program broke across two lines is joined again" {
+  header = "Content-Type: text/plain; format=flowed; DelSp=Yes\n\n"
+  wrapped = each(
+    body.replace("10.25", "10.2 \n5"),
+    body.replace(", ", ",  \n"),
+    body.replace(", ", " \n").replace("10.25", "  10.25"),
+    "> Quoted \n{body}-- \nLine 4\n",
+  )
+  expect summary((header + wrapped).replace("\n", each("\n", "\r\n"))) == "20.35/2"
+  expect summary(header + "Center line: 10\nSigma: 0.1\nMeasurements: 10.1 10.2 \n5\n") == "20.35/2"
+}
+
+test "other line breaks separate measurements, even after a space" {
+  header = "Content-Type: text/plain" + each("", "; format=flowed", "; delsp=yes")
+  expect summary("{header}\n\nCenter line: 10\nSigma: 0.1\nMeasurements: 10.1 10.2 \n5\n")
+    == "25.3/3"
+}
