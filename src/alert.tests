@@ -78,3 +78,26 @@ test "other line breaks separate measurements, even after a space" {
   expect summary("{header}\n\nCenter line: 10\nSigma: 0.1\nMeasurements: 10.1 10.2 \n5\n")
     == "25.3/3"
 }
+
+test "every part of the text is read, each on its own, and attachments aren't" {
+  parts = [
+    "\nMeasurements: 10.1 10.25",
+    "\n7\nCenter line: 10",
+    "Content-Disposition: attachment\n\nSigma: 9",
+    "\nSigma: 0.1",
+  ]
+  expect summary(
+    "Content-Type: multipart/mixed; boundary=b\n\n--b\n{parts.join("\n--b\n")}\n--b--\n"
+  ) == "20.35/2"
+}
+
+test "a chart is the same however its name and its sender were sent" {
+  email = each(
+    "From: a@x\n\nChart: Bore \u{D8}\n{body}",
+    "From: A@X\nX-Chart: =?utf-8?Q?Bore_=C3=98?=\n\n{body}",
+    "Content-Type: text/plain; charset=iso-8859-1\nContent-Transfer-Encoding: quoted-printable\n\n"
+      + "Chart: Bore =D8\n{body}",
+  )
+  expect read_message(mbox.Message { bytes: copy email.bytes, sender: "A@x" }) is :point(alert)
+    and alert.chart == Chart { sender: "a@x", name: "Bore \u{D8}" }
+}

@@ -52,3 +52,44 @@ test "missing, repeated and impossible fields are refused" {
     "Measurements: 1\nCenter line: 1\nSigma: " + each("0.0", "-1")
   ) fails :sigma_not_positive
 }
+
+type Hundredths = List<i16> where it.size > 0
+
+test "every measurement of a long list is counted" (values: Hundredths) {
+  items = List.filled(20, values).flat_map(list => list.map(value => "{value}e-2"))
+  list = items.join(each(", ", ",", ";", " ; ", " ", "\n", ",\n", ";\n"))
+  subgroup = subgroup_of("{limits}Measurements: {list}")
+  expect subgroup.count == items.size
+  expect subgroup.total.units_at(2).to_int() == 20 * values.sum(value => Int(value))
+}
+
+test "a wrapped line that starts like a number isn't dropped for having a colon" {
+  start = each("2", "+2", "-2", ".2")
+  expect total_and_count("1\n{start} at 06:00") fails FieldError.not_a_number(:measurements, _)
+}
+
+// This could be "10,1, 10,2" with decimal commas, wrapped at its space.
+test "a wrapped list is refused if only some of its commas have a space or a line break" {
+  expect total_and_count("10,1,\n10,2") fails FieldError.not_a_number(:measurements, "10,1")
+}
+
+test "no field may be given twice, or differ between the header and the text" {
+  field = each(Field.all)
+  expect Fields.of_text("{field.title}: 1\n{field.title}: 1") fails FieldError.repeated(_)
+
+  var fields = Fields.of_text("{field.title}: 1")
+  expect fields.merge(Fields.of_text("{field.title}: 2")) fails FieldError.conflicting(_)
+}
+
+fn reason_for(text: Str) -> Text {
+  _ = subgroup_of(text) catch e { return e.reason() }
+  "readable"
+}
+
+test reason_for {
+  "Measurements: 1\nSigma: 1"                 => "no value for Center line"
+  "Measurements: 1\nCenter line: x\nSigma: 1" => "Center line has \"x\" where a number should be"
+  "Measurements: 1\nCenter line: 1\nSigma: y" => "Sigma has \"y\" where a number should be"
+  "Measurements: 1\nCenter line: 1\nSigma: 0" => "Sigma isn't above zero"
+  "Measurements: 1; 2, 3\nCenter line: 1"     => "Measurements has \"2, 3\" where a number should be"
+}

@@ -35,3 +35,9 @@ test "the mean that's shown is in the same zone as the exact one" (
   exact = Subgroup { total, count, center_line: parsed("10"), sigma: parsed("0.1") }
   expect zone(exact.rounded_mean().text()) == exact.zone()
 }
+
+test "a mean is shown to enough places when its limits have more than it does" {
+  subgroup = Subgroup.of([parsed("1"), parsed("0"), parsed("0")], parsed("0"), parsed("0.111"))
+  expect subgroup.zone() == :beyond(:above, 3)
+  expect subgroup.rounded_mean().text() == "0.3333"
+}
