@@ -110,7 +110,6 @@ fn rule_signals(rule: Rule, side: Side, points: [Point], chart: [Zone]) -> List<
 
   found = run_rules.find_signals(rule, side, chart)
   signals = found.map(indexes => Signal { rule, side, points: indexes.map(at => points[at]) })
-  prove every at in 0..signals.size { are_at(signals[at].points, points, found[at]) }
   prove every at in 0..signals.size { breaks(points, rule, side, signals[at].points) } by {
     indexes_break_alike(points, chart, rule, side, found[at], signals[at].points)
   }

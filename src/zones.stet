@@ -32,16 +32,7 @@ pub fn Subgroup.of(measurements: [Number], center_line: Number, sigma: Number) -
   claim result.center_line == center_line and result.sigma == sigma
 
   var total = measurements[0]
-  for at in 1..measurements.size {
-    invariant every measurement in measurements[..at] { measurement.places <= total.places }
-    invariant every places: Size {
-      if places >= total.places {
-        total.scaled(places) == measurements[..at].sum(measurement => measurement.scaled(places))
-      }
-    }
-
-    total = total.add(measurements[at])
-  }
+  for at in 1..measurements.size { total = total.add(measurements[at]) }
 
   Subgroup { total, count: measurements.size, center_line, sigma }
 }
@@ -78,7 +69,6 @@ proof fn scale_is_ignored(subgroup: Subgroup, side: Side, sigmas: Sigmas, places
   number.rescale(subgroup.total, places, finer)
   number.rescale(subgroup.center_line, places, finer)
   number.rescale(subgroup.sigma, places, finer)
-  prove big.power(10, finer - places) > 0
 }
 
 pub fn Subgroup.zone(self) -> Zone {

@@ -106,8 +106,6 @@ proof fn chart_signals_hold_in_shift(plotted: [Point], chart: Chart, signals: [S
 
   claim every run: Signal {
     if run.points[0].alert.chart == chart { covers(signals, plotted, run) }
-  } by {
-    other_charts_are_ignored(plotted, chart, run.rule, run.side, run.points)
   }
 }
 
@@ -133,6 +131,5 @@ proof fn run_is_found(
   if breaks(points, run.rule, run.side, run.points) {
     indexes = indexes_of(run.points, points)
     indexes_break_alike(points, chart, run.rule, run.side, indexes, run.points)
-    prove run_rules.is_signaled(found, indexes[0], indexes[indexes.size - 1])
   }
 }
