@@ -33,12 +33,16 @@
 - Case, spaces, hyphens and underscores don't matter in a field's name, and "Centre line" works too.
 - Measurements go on over lines until a blank line, a `--` line or another `Name: value` line. They
   have one kind of separator throughout, and one bad measurement makes the email unreadable.
+- A line break in a list counts as a space. So `1,2,` with `3,4` on the next line is unreadable, as
+  it could be two numbers with decimal commas.
 - Text that's sent as `format=flowed; delsp=yes` has its wrapped lines joined before it's read.
 - A number has a decimal point and no unit, and may have an exponent up to ±999 and up to 5,000
   digits. A comma always separates, so `10,5` alone is two measurements.
 - An email is unreadable if it gives a field twice in its text or twice in its header, if the two
   disagree, if its sigma isn't above zero, or if its MIME structure or encoding is damaged.
 - If the file ends in the middle of a line, its last email is unreadable, unless it's a complete
-  multipart.
+  multipart. A file that's cut off exactly at the end of a line is taken to be whole.
+- A message starts at a `From ` line whose rest has a time and a year, is just an address, is empty
+  or starts with a dash. Any other, such as `From root`, is part of the message before it.
 - HTML and attachments aren't read.
 - A mean is rounded only for printing, and never onto a boundary that it's beyond.

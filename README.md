@@ -43,19 +43,34 @@ that it names, and the rules are applied to each chart separately. NOTES.md has 
 
 ## What's proved
 
-- Given a subgroup's total, count and limits as whole numbers on one scale, its mean is beyond a zone
-  boundary exactly when it's strictly past it. So a mean on a boundary is in the inner zone.
-- Given a chart's zones, the search for each rule's signals:
-  - only finds points that break the rule, and names them in order.
-  - counts no point in two signals of that rule.
-  - misses nothing: of any points that break the rule, the first is in one of its signals.
-- Each message that's handed to the shift is recorded exactly once, as a point or as unreadable, and
-  the points stay in that order.
+The proofs start from the numbers and the chart that were read from each email.
+
+- A subgroup's total is the exact sum of its measurements. Its mean is beyond a zone boundary exactly
+  when it's strictly past it, however many decimal places its numbers have. So a mean on a boundary
+  is in the inner zone.
+- Over a whole shift, with all of its charts, rules and sides:
+  - Every signal is real. Its points are on one chart, break its rule, and are named in the order of
+    the file.
+  - No signal is missed or late. Of any points that break a rule, the first is in a signal of that
+    rule, which is complete by the last of them.
+  - No message is in two signals of the same rule.
+  - The signals are in the order of their last points, and then by rule.
+- The shift has as many messages as the mbox reader finds. Each is recorded exactly once, as a point
+  or as unreadable, and the points stay in their order.
+- The report has a heading for each signal that it's given, a line below that for each of its points,
+  and a line for each unreadable email. Unless writing fails, all of its lines are printed.
+
+The proofs don't say that the program always finishes, or never panics or runs out of memory.
 
 ## What's only tested
 
-- Splitting the mbox into messages, decoding them, and reading their fields.
-- Reading numbers, adding them up and putting them on one scale, all without rounding.
-- Sorting points into charts, running every rule on each, and matching the signals to their messages.
-  These are compared with a plain model on generated shifts.
-- The report and the exit codes. A file of 100,000 alerts takes about a second.
+- Splitting the mbox into messages, decoding them, finding their fields and reading their numbers.
+  That includes which chart an email belongs to, and whether it's unreadable.
+- What each line of the report says, including the rules' titles, the rounded means and the summary.
+- That the command hands each step's result to the next, and its exit codes. Its whole output is
+  compared with a plain model's, on generated mbox files.
+- Its speed. A file of 100,000 alerts takes about a second.
+
+## What's checked at run time
+
+A subgroup has at least one measurement and a sigma above zero, and a signal has at least one point.
