@@ -161,6 +161,27 @@ test "a Content-Length can't hide the next message" with scenarios {
   })
 }
 
+fn multipart_email(mean: Str) -> Text {
+  "{separator}From: a@plant.example\nContent-Type: multipart/mixed; boundary=b\n\n"
+    + "--b\n\nCenter line: 0\nSigma: 1\nMeasurements: {mean}\n--b--\n\n"
+}
+
+fn summary_of(input: Str) -> Text {
+  run_command("-", input: input).stdout.lines().last() else "no report"
+}
+
+test "an email isn't lost in the one before it" with scenarios {
+  first = multipart_email("0")
+  with_tool(() => {
+    expect summary_of(first + email("4").replace(separator, "From root\n"))
+      == "2 messages: 2 points on 2 charts, 0 unreadable. 1 signal."
+    expect summary_of(first.trim_end() + email("4"))
+      == "2 messages: 2 points on 1 chart, 0 unreadable. 1 signal."
+    expect summary_of(first + "From a@plant.example Thu Jan  7 06:0")
+      == "2 messages: 1 point on 1 chart, 1 unreadable. 0 signals."
+  })
+}
+
 test "a file that's cut off doesn't give a false point" with scenarios {
   expected = """
     Unreadable emails
