@@ -182,6 +182,69 @@ test "an email isn't lost in the one before it" with scenarios {
   })
 }
 
+type Layout = in_text | in_header | in_multipart | not_an_alert
+
+// How an email is set off from the one before it.
+table Joint     | rest_of_line: Str {
+  usual         | "a@x Thu Jan  7 06:00:00 2027"
+  just_a_name   | "root"
+  unknown_date  | "a@x 07.01.2027 06:00:00"
+  no_line_break | "a@x Thu Jan  7 06:00:00 2027"
+}
+
+// These only look like the start of an email.
+table Decoy  | line: Str {
+  nothing    | ""
+  quoted     | ">From root\nSubject: Old\n"
+  in_a_reply | "> From a@x Thu Jan  7 06:00:00 2027\n> Subject: Old\n"
+  in_a_field | "X-Mailbox-Line: From a@x Thu Jan  7 06:00:00 2027\nSubject: Old\n"
+  prose      | "From the line 3 controller\nDate: today\n"
+  period     | "Period: From 2027-01-07 06:00:00\nSubject: Old\n"
+}
+
+// Each email is on a chart of its own, and is beyond 3 sigma, so that the report has to name it.
+fn numbered_email(number: Int, layout: Layout, decoy: Decoy) -> Text {
+  header = "Date: today\nFrom: line{number}@x\nSubject: Email {number}\n"
+  fields = "Subgroup: S{number}\nCenter-Line: 0\nSigma: 1\nMeasurements: 4\n"
+  text = "{decoy.line}Bye\n"
+  match layout {
+    :in_text => "{header}\n{fields}\n{text}"
+    :in_header => "{header}{fields}\n{text}"
+    :in_multipart =>
+      "{header}Content-Type: multipart/mixed; boundary=b\n\n--b\n\n{fields}\n{text}--b--\n"
+    :not_an_alert => "{header}\n{text}"
+  }
+}
+
+type Emails = List<(Joint, Layout, Decoy)> where it.size <= 6
+
+test "each email is in the report under its own number, however the file was put together" (
+  emails: Emails,
+  has_crlf: Bool,
+) with scenarios {
+  var file = "", expected = List<Text>()
+  for at, (joint, layout, decoy) in emails {
+    number = at + 1
+    file.add(if at == 0 { separator } else { "From {joint.rest_of_line}\n" })
+    text = numbered_email(number, layout, decoy)
+    is_cut = emails.get(at + 1) is some((:no_line_break, _, _))
+    file.add(if is_cut { text.trim_end() } else { "{text}\n" })
+
+    is_point = layout is :in_multipart or (layout is not :not_an_alert and not is_cut)
+    expected.push(
+      if is_point { "{number}, subgroup S{number}" } else { "{number}, \"Email {number}\"" }
+    )
+  }
+
+  with_tool(() => {
+    output =
+      run_command("-", input: file.replace("\n", if has_crlf { "\r\n" } else { "\n" })).stdout
+    named = output.lines()
+      .filter_map(line => line.strip_prefix("  message ").map(rest => copy rest.cut(':').0))
+    expect named.sorted() == expected
+  })
+}
+
 test "a file that's cut off doesn't give a false point" with scenarios {
   expected = """
     Unreadable emails
