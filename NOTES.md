@@ -40,9 +40,11 @@
   digits. A comma always separates, so `10,5` alone is two measurements.
 - An email is unreadable if it gives a field twice in its text or twice in its header, if the two
   disagree, if its sigma isn't above zero, or if its MIME structure or encoding is damaged.
-- If the file ends in the middle of a line, its last email is unreadable, unless it's a complete
-  multipart. A file that's cut off exactly at the end of a line is taken to be whole.
+- An email that ends in the middle of a line is unreadable, unless it's a complete multipart.
+  A file that's cut off exactly at the end of a line is taken to be whole.
 - A message starts at a `From ` line whose rest has a time and a year, is just an address, is empty
-  or starts with a dash. Any other, such as `From root`, is part of the message before it.
+  or starts with a dash. After the first, any other such as `From root` starts one if the file ends
+  in it, or if a header with From, Subject or Message-ID follows. So does a separator with the usual
+  date that was appended to an unfinished line.
 - HTML and attachments aren't read.
 - A mean is rounded only for printing, and never onto a boundary that it's beyond.

@@ -55,7 +55,7 @@ The proofs start from the numbers and the chart that were read from each email.
     rule, which is complete by the last of them.
   - No message is in two signals of the same rule.
   - The signals are in the order of their last points, and then by rule.
-- The shift has as many messages as the mbox reader finds. Each is recorded exactly once, as a point
+- The shift has as many messages as were found in the file. Each is recorded exactly once, as a point
   or as unreadable, and the points stay in their order.
 - The report has a heading for each signal that it's given, a line below that for each of its points,
   and a line for each unreadable email. Unless writing fails, all of its lines are printed.

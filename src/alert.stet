@@ -19,7 +19,7 @@ type EmailError = malformed(Text) | cut_off | no_plain_text
 fn EmailError.reason(self) -> Text {
   match self {
     :malformed(how) => "the email is malformed: {how}"
-    :cut_off => "the file ends in the middle of a line, so a number may be cut short"
+    :cut_off => "the email ends in the middle of a line, so a number may be cut short"
     :no_plain_text => "the email has no plain text, and no measurements in its header"
   }
 }

@@ -6,6 +6,7 @@ import io
 import system
 import extra/mbox
 import ./alert
+import ./emails
 import ./report
 import ./shift { Shift }
 
@@ -18,10 +19,11 @@ data Options {
 Options is cli.Cli { mbox as "MBOX" }
 
 fn read_shift(file: cli.FileOrDash) -> Shift {
-  // The file is read to its end, and the shift has as many messages as the reader found in it.
+  // The file is read to its end, and the shift has as many messages as were found in it.
   claim if succeeds {
     last mbox.Reader.next returned none
-      and result.message_count() == mbox.Reader.next.calls.size - 1
+      and emails.split.calls.size == mbox.Reader.next.calls.size - 1
+      and result.message_count() == emails_found()
   }
 
   var input = io.reader_or_stdin(file.path()), reader = mbox.Reader.new(), shift = Shift.new()
@@ -29,14 +31,23 @@ fn read_shift(file: cli.FileOrDash) -> Shift {
   // Neither one huge email nor a wrong Content-Length may hide the messages after it.
   reader.max_message_bytes = system.no_limit
   reader.trusts_content_length = false
+  reader.keeps_quoting = true  // `emails.split` has to see which From lines were quoted.
   while reader.next(() => input.next()) is some(message) {
-    invariant shift.message_count() == mbox.Reader.next.calls.size
+    invariant emails.split.calls.size == mbox.Reader.next.calls.size
+    invariant shift.message_count() == emails_found()
 
-    shift.add(alert.read_message(message))
+    found = emails.split(message)
+    for at, email in found {
+      invariant shift.message_count() == emails_found() - found.size + at
+
+      shift.add(alert.read_message(email))
+    }
   }
 
   shift
 }
+
+spec fn emails_found() -> Int { emails.split.calls.sum(call => call.result?.size else 0) }
 
 fn print_lines(lines: [Text]) {
   claim if succeeds { io.printed() == lines.flat_map(line => "{line}\n".bytes) }

@@ -248,7 +248,7 @@ test "each email is in the report under its own number, however the file was put
 test "a file that's cut off doesn't give a false point" with scenarios {
   expected = """
     Unreadable emails
-      message 2, "Alert": the file ends in the middle of a line, so a number may be cut short
+      message 2, "Alert": the email ends in the middle of a line, so a number may be cut short
 
     2 messages: 1 point on 1 chart, 1 unreadable. 0 signals.
 

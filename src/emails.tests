@@ -1,0 +1,25 @@
+fn split_text(text: Str) -> List<Text> {
+  split(mbox.Message { bytes: copy text.bytes, sender: "a@x" })
+    .map(email => "{email.sender}|{email.bytes.utf8_lossy()}")
+}
+
+test "an email that was hidden gets its own lines and its separator's sender" {
+  header = "Received: by x\n\tfor y\n" + each("From: b@x", "SUBJECT: b", "Message-ID: <1@x>")
+  expect split_text("Hi\nFrom root\n{header}\n") == ["a@x|Hi\n", "root|{header}\n"]
+  expect split_text("HiFrom b@x Thu Jan  7 06:00:00 2027\n{header}\n")
+    == ["a@x|Hi", "b@x|{header}\n"]
+}
+
+test "other lines that have From in them don't start an email" {
+  text = each(
+    "From : b@x\nSubject: b\n",
+    "Subject: From line 3\nFrom: b@x\n",
+    "From line 3\n\nSubject: b\n",
+    "From line 3\nCenter line: 1\nSubject: b\n",
+  )
+  expect split_text(text) == ["a@x|{text}"]
+}
+
+test "quoting is undone" {
+  expect split_text(">From a\n>>From b\n> From c\n>d\n") == ["a@x|From a\n>From b\n> From c\n>d\n"]
+}
