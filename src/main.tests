@@ -259,6 +259,16 @@ test "a file that's cut off doesn't give a false point" with scenarios {
   })
 }
 
+test "a file that's cut off where its encoding broke a line doesn't give a false point"
+    with scenarios {
+  start = "{separator}Content-Transfer-Encoding: quoted-printable\n\n"
+    + "Center line: 10\nSigma: 0.1\nMeasurements: 10.1, 1=\n"
+  with_tool(() => {
+    expect summary_of(start + "0.1\n") == "1 message: 1 point on 1 chart, 0 unreadable. 0 signals."
+    expect summary_of(start) == "1 message: 0 points on 0 charts, 1 unreadable. 0 signals."
+  })
+}
+
 test "every message is a point or is listed, whatever it holds" (contents: List<List<u8>?>)
     with scenarios {
   var file = List<u8>(), junk_numbers = List<Text>()
