@@ -1,4 +1,5 @@
 // These tests run the real main on a simulated machine.
+import codec
 import server/scenarios { CommandResult, run_command }
 import ./model
 
@@ -266,6 +267,47 @@ test "a file that's cut off where its encoding broke a line doesn't give a false
   with_tool(() => {
     expect summary_of(start + "0.1\n") == "1 message: 1 point on 1 chart, 0 unreadable. 0 signals."
     expect summary_of(start) == "1 message: 0 points on 0 charts, 1 unreadable. 0 signals."
+  })
+}
+
+table Wrapping     | header: Str                                   | line_break: Str {
+  base64           | "Content-Transfer-Encoding: base64"           | "\n"
+  quoted_printable | "Content-Transfer-Encoding: quoted-printable" | "=\n"
+  flowed           | "Content-Type: text/plain; format=flowed; delsp=yes" | " \n"
+}
+
+// The measurements are the last line, and are wrapped after every `width` bytes.
+fn wrapped_email(wrapping: Wrapping, measurements: Str, width: Size) -> Text {
+  start = "Center line: 0\nSigma: 1\nMeasurements: "
+  (lead, rest) = if wrapping is :base64 {
+    ("", codec.base64(start + measurements))
+  } else {
+    (start, measurements)
+  }
+
+  lines = rest.bytes.chunks(width).map(line => line.utf8_lossy())
+  "{separator}{wrapping.header}\n\n{lead}{lines.join(wrapping.line_break)}\n\n"
+}
+
+type Width = Int where 1 <= it <= 20
+
+test "wherever a file is cut off, its last email gives the whole mean or is unreadable" (
+  width: Width,
+  wrapping: Wrapping,
+  has_line_end: Bool,
+  has_crlf: Bool,
+) with scenarios {
+  line_end = if has_crlf { "\r\n" } else { "\n" }
+  file = wrapped_email(wrapping, "41.25;47.5;43.25" + if has_line_end { "\n" } else { "" }, width)
+    .replace("\n", line_end)
+  point = "  message 1: mean 44 (center line 0, sigma 1)"
+  with_tool(() => {
+    expect run_command("-", input: file).stdout.lines()[1] == point
+    for size in separator.size..file.size {
+      if not file[..size].ends_with("\n") and size % 7 != width % 7 { continue }
+      lines = run_command("-", input: file[..size]).stdout.lines()
+      expect lines[0] == "Unreadable emails" or lines[1] == point
+    }
   })
 }
 
