@@ -41,7 +41,8 @@
 - An email is unreadable if it gives a field twice in its text or twice in its header, if the two
   disagree, if its sigma isn't above zero, or if its MIME structure or encoding is damaged.
 - An email that ends in the middle of a line is unreadable, unless it's a complete multipart.
-  A file that's cut off exactly at the end of a line is taken to be whole.
+  So is a last email whose decoded text does, unless a blank line or Base64's padding closes it.
+  A file that's cut off exactly at the end of a line of text is taken to be whole.
 - A message starts at a `From ` line whose rest has a time and a year, is just an address, is empty
   or starts with a dash. After the first, any other such as `From root` starts one if the file ends
   in it, or if a header with From, Subject or Message-ID follows. So does a separator with the usual

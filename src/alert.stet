@@ -25,9 +25,11 @@ fn EmailError.reason(self) -> Text {
 }
 
 // No email can make this fail, so a bad one never stops the rest from being read.
-pub fn read_message(message: mbox.Message) -> Outcome {
+// `may_be_cut` means that the file ends with this email, and without the blank line that closes
+// one.
+pub fn read_message(message: mbox.Message, may_be_cut: Bool = false) -> Outcome {
   (email, problems) = mime.parse(message.bytes, mime.Limits {})
-  alert = read_alert(message, email, problems) catch e {
+  alert = read_alert(message, may_be_cut, email, problems) catch e {
     reason = match e {
       EmailError(error) => error.reason()
       FieldError(error) => error.reason()
@@ -40,7 +42,12 @@ pub fn read_message(message: mbox.Message) -> Outcome {
   :point(alert)
 }
 
-fn read_alert(message: mbox.Message, email: mime.Part, problems: [mime.RecoverableError]) -> Alert {
+fn read_alert(
+  message: mbox.Message,
+  may_be_cut: Bool,
+  email: mime.Part,
+  problems: [mime.RecoverableError],
+) -> Alert {
   if problems.first() is some(problem) { fail EmailError.malformed("{problem}") }
 
   // A multipart's closing boundary already shows that it's whole.
@@ -54,6 +61,7 @@ fn read_alert(message: mbox.Message, email: mime.Part, problems: [mime.Recoverab
 
   var fields = Fields.of_header(header)
   text = plain_text(email)
+  if may_be_cut and stops_short(email, text) { fail EmailError.cut_off }
   if text.is_blank() and fields.get(:measurements) is none { fail EmailError.no_plain_text }
   fields.merge(Fields.of_text(text))
 
@@ -64,8 +72,15 @@ fn read_alert(message: mbox.Message, email: mime.Part, problems: [mime.Recoverab
   }
 }
 
+// An encoding breaks lines anywhere, so the stored lines can be whole when the text's last one
+// isn't. Padding marks the end of Base64.
+fn stops_short(email: mime.Part, text: Str) -> Bool {
+  is_padded = email.headers.transfer_encoding() is :base64 and email.body.trim_end().ends_with("=")
+  not (email.is_multipart or is_padded or text.is_empty() or text.ends_with("\n"))
+}
+
 fn plain_text(email: mime.Part) -> Text {
-  var text = ""
+  var texts = List<Text>()
   for part in email.body_parts("text/plain") {
     if part.headers.content_type() != "text/plain" { continue }
 
@@ -74,11 +89,10 @@ fn plain_text(email: mime.Part) -> Text {
     _ = part.decoded_body_strict()
     decoded = part.text_lossy()
     body = decoded.trim_prefix("\u{FEFF}")
-    text.add(if may_split_words(part.headers) { rejoined(body) } else { body })
-    text.add("\n\n")
+    texts.push(if may_split_words(part.headers) { rejoined(body) } else { body })
   }
 
-  text
+  texts.join("\n\n")
 }
 
 // With these parameters, a mail program may break a line anywhere, even in a number (RFC 3676).
@@ -100,7 +114,7 @@ fn rejoined(flowed: Str) -> Text {
     }
   }
 
-  text
+  if flowed.ends_with("\n") { text } else { text.trim_suffix("\n") }
 }
 
 // If the header names nobody, the mbox's separator line does.

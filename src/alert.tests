@@ -101,3 +101,21 @@ test "a chart is the same however its name and its sender were sent" {
   expect read_message(mbox.Message { bytes: copy email.bytes, sender: "A@x" }) is :point(alert)
     and alert.chart == Chart { sender: "a@x", name: "Bore \u{D8}" }
 }
+
+test "an email that's plainly whole needs no blank line after it" {
+  email = each(
+    "Subject: a\n\n{body}",
+    "Content-Transfer-Encoding: base64\n\n{codec.base64(body.trim())}\n",
+    "Content-Type: multipart/mixed; boundary=b\n\n--b\n\n{body}--b--\n",
+    "Center-Line: 10\nSigma: 0.1\nMeasurements: 10.1\n\n",
+  )
+  expect read_message(mbox.Message { bytes: copy email.bytes }, may_be_cut: true) is :point(_)
+}
+
+test "flowed text that's cut off inside its Base64 is unreadable" {
+  email =
+    "Content-Type: text/plain; format=flowed; delsp=yes\nContent-Transfer-Encoding: base64\n\n"
+      + "{codec.base64(body[..51])}\n"
+  expect read_message(mbox.Message { bytes: copy email.bytes }, may_be_cut: true)
+    == :unreadable(Unreadable { subject: none, reason: EmailError.cut_off.reason() })
+}

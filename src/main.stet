@@ -32,7 +32,8 @@ fn read_shift(file: cli.FileOrDash) -> Shift {
   reader.max_message_bytes = system.no_limit
   reader.trusts_content_length = false
   reader.keeps_quoting = true  // `emails.split` has to see which From lines were quoted.
-  while reader.next(() => input.next()) is some(message) {
+  var end = emails.FileEnd.new()
+  while reader.next(() => end.pass(try input.next())) is some(message) {
     invariant emails.split.calls.size == mbox.Reader.next.calls.size
     invariant shift.message_count() == emails_found()
 
@@ -40,7 +41,8 @@ fn read_shift(file: cli.FileOrDash) -> Shift {
     for at, email in found {
       invariant shift.message_count() == emails_found() - found.size + at
 
-      shift.add(alert.read_message(email))
+      may_be_cut = at == found.size - 1 and end.is_open_at(reader.offset())
+      shift.add(alert.read_message(email, may_be_cut))
     }
   }
 
