@@ -41,6 +41,11 @@ test "a doubtful list is refused whole" {
   expect total_and_count(list) fails FieldError.not_a_number(:measurements, _)
 }
 
+test "measurements aren't dropped for coming after a gap in the list" {
+  expect reason_for("{limits}Measurements:\n10.4\n{each("", "--", "ERR: probe 2")}\n9.6\n")
+    == "Measurements may go on after a gap, at \"9.6\""
+}
+
 test "missing, repeated and impossible fields are refused" {
   expect subgroup_of(limits + each("", "Measurements:", "> Measurements: 1")) fails :missing(
     :measurements
