@@ -46,6 +46,33 @@ test "measurements aren't dropped for coming after a gap in the list" {
     == "Measurements may go on after a gap, at \"9.6\""
 }
 
+table Gap    | lines: Str {
+  line_break | "\n"
+  blank      | "\n\n"
+  several    | "\r\n \r\n--\r\n\r\n"
+  no_reading | "\n--\n"
+  fault      | "\nERR: probe 2\n"
+}
+
+type Rows = List<(Gap, Hundredths)> where it.size > 0
+
+test "a list of several rows is counted whole or refused, whatever is between them" (rows: Rows) {
+  separator = each(" ", ", ", ";", ",")
+  var text = "{limits}Measurements:", count = 0
+  for (gap, values) in rows {
+    if count > 0 { text.add(separator.trim() + gap.lines) }
+    text.add(values.map(value => "{value}e-2").join(separator))
+    count += values.size
+  }
+
+  subgroup = subgroup_of(text) catch _ {
+    expect separator == "," or rows[1..].any(row => row.0 is not :line_break)
+    return
+  }
+
+  expect subgroup.count == count
+}
+
 test "missing, repeated and impossible fields are refused" {
   expect subgroup_of(limits + each("", "Measurements:", "> Measurements: 1")) fails :missing(
     :measurements
