@@ -33,6 +33,8 @@
 - Case, spaces, hyphens and underscores don't matter in a field's name, and "Centre line" works too.
 - Measurements go on over lines until a blank line, a `--` line or another `Name: value` line. They
   have one kind of separator throughout, and one bad measurement makes the email unreadable.
+- If the next thing after such an ending is a line of just numbers, the email is unreadable, as the
+  list may go on. Numbers below prose, or below a line like `History:` or `History: 1 2`, are ignored.
 - A line break in a list counts as a space. So `1,2,` with `3,4` on the next line is unreadable, as
   it could be two numbers with decimal commas.
 - Text that's sent as `format=flowed; delsp=yes` has its wrapped lines joined before it's read.

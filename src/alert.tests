@@ -82,7 +82,7 @@ test "other line breaks separate measurements, even after a space" {
 test "every part of the text is read, each on its own, and attachments aren't" {
   parts = [
     "\nMeasurements: 10.1 10.25",
-    "\n7\nCenter line: 10",
+    "\n7 parts\nCenter line: 10",
     "Content-Disposition: attachment\n\nSigma: 9",
     "\nSigma: 0.1",
   ]

@@ -28,6 +28,7 @@ pub type FieldError =
   | repeated(Field)
   | conflicting(Field)
   | not_a_number(Field, Text)
+  | interrupted(Text)
   | sigma_not_positive
 
 pub fn FieldError.reason(self) -> Text {
@@ -36,6 +37,7 @@ pub fn FieldError.reason(self) -> Text {
     :repeated(field) => "{field.title} is given more than once"
     :conflicting(field) => "the header and the text disagree about {field.title}"
     :not_a_number(field, text) => "{field.title} has \"{text}\" where a number should be"
+    :interrupted(line) => "Measurements may go on after a gap, at \"{line}\""
     :sigma_not_positive => "Sigma isn't above zero"
   }
 }
@@ -81,12 +83,30 @@ pub fn Fields.merge(edit self, other: Fields) {
 // Mail programs wrap long lines, so the measurements go on until something clearly ends them: a
 // blank line, a signature or another `Name: value` line.
 fn wrapped_measurements(following: [Str]) -> Text {
-  end = following.find_where(line => {
-    text = line.trim()
-    text == "" or text == "--" or (text.has(':') and text[0] is not '0'..='9' | '+' | '-' | '.')
-  })
+  end = following.find_where(ends_list) else following.size
 
-  following[..end else following.size].join(" ")
+  // If more numbers come next, that may have been only a gap, such as a reading that's missing.
+  next = following[end..].first_where(line => not ends_list(line) or heads_numbers(line))
+  if next is some(line) and is_only_numbers(line) { fail FieldError.interrupted(line.trim()) }
+
+  following[..end].join(" ")
+}
+
+fn ends_list(line: Str) -> Bool {
+  text = line.trim()
+  text == "" or text == "--" or (text.has(':') and text[0] is not '0'..='9' | '+' | '-' | '.')
+}
+
+// The numbers below a line such as "History:" or "History: 1 2" are that line's own.
+fn heads_numbers(line: Str) -> Bool {
+  line.cut(':').1 is some(value) and (value.is_blank() or is_only_numbers(value))
+}
+
+const list_separators = ascii_set(" \t\r,;")
+
+fn is_only_numbers(text: Str) -> Bool {
+  items = text.split_in(list_separators).filter(item => not item.is_empty())
+  not items.is_empty() and items.all(item => Number.parse(item) is not none)
 }
 
 fn Fields.add(edit self, field: Field, value: Str) {

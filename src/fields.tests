@@ -20,7 +20,7 @@ test "fields are found among other lines, however their names are spelled" {
 
 test "each way to list measurements" {
   list = each("1.5, 2, -3", "1.5,2,-3", "1.5; 2;-3", "1.5  2\t-3", "1.5, 2,\n-3", "\n 1.5\n 2\n -3")
-  ending = each("", "\n", "\n\n4", "\nOperator: 4", "\n-- \nLine 4")
+  ending = each("", "\n", "\n\n4 parts", "\nOperator: 4", "\n-- \nLine 4")
   expect total_and_count(list + ending) == "0.5/3"
 }
 
@@ -44,6 +44,11 @@ test "a doubtful list is refused whole" {
 test "measurements aren't dropped for coming after a gap in the list" {
   expect reason_for("{limits}Measurements:\n10.4\n{each("", "--", "ERR: probe 2")}\n9.6\n")
     == "Measurements may go on after a gap, at \"9.6\""
+}
+
+test "numbers that belong to something else don't spoil the list" {
+  rest = each("History:\n4 5", "History: 2, 3,\n4, 5", "\nHistory\n4 5", "-- \nAnn\n555 0100")
+  expect total_and_count("1\n{rest}") == "1/1"
 }
 
 table Gap    | lines: Str {
