@@ -73,6 +73,11 @@ test "a number that a mail program broke across two lines is joined again" {
   expect summary(header + "Center line: 10\nSigma: 0.1\nMeasurements: 10.1 10.2 \n5\n") == "20.35/2"
 }
 
+test "a chart's name that a mail program wrapped at a space is read whole" {
+  expect chart_of("Content-Type: text/plain; format=flowed\n\nChart: Bore \ndepth\n{body}")?.name
+    == "Bore depth"
+}
+
 test "other line breaks separate measurements, even after a space" {
   header = "Content-Type: text/plain" + each("", "; format=flowed", "; delsp=yes")
   expect summary("{header}\n\nCenter line: 10\nSigma: 0.1\nMeasurements: 10.1 10.2 \n5\n")
