@@ -78,6 +78,26 @@ test "a chart's name that a mail program wrapped at a space is read whole" {
     == "Bore depth"
 }
 
+test "wrapping flowed text at any of its spaces doesn't change the alert" (
+  breaks: [Bool; 20],
+  deletes_space: Bool,
+) {
+  text = "See the control chart: page 2\nChart: Bore depth\nSubgroup: 7 A\n{body}"
+  var wrapped = ""
+  for at, word in text.split(' ').list() {
+    if at > 0 {
+      wrapped.add(if not breaks[at] { " " } else if deletes_space { "  \n" } else { " \n" })
+    }
+
+    wrapped.add(word)
+  }
+
+  header = "Content-Type: text/plain; format=flowed"
+    + if deletes_space { "; delsp=yes" } else { "" }
+  expect outcome_of("{header}\n\n{wrapped}") is :point(_)
+  expect outcome_of("{header}\n\n{wrapped}") == outcome_of("Subject: a\n\n{text}")
+}
+
 test "other line breaks separate measurements, even after a space" {
   header = "Content-Type: text/plain" + each("", "; format=flowed", "; delsp=yes")
   expect summary("{header}\n\nCenter line: 10\nSigma: 0.1\nMeasurements: 10.1 10.2 \n5\n")
