@@ -37,7 +37,7 @@
   list may go on. Numbers below prose, or below a line like `History:` or `History: 1 2`, are ignored.
 - A line break in a list counts as a space. So `1,2,` with `3,4` on the next line is unreadable, as
   it could be two numbers with decimal commas.
-- Text that's sent as `format=flowed; delsp=yes` has its wrapped lines joined before it's read.
+- Text that's sent as `format=flowed` has its wrapped lines joined before it's read.
 - A number has a decimal point and no unit, and may have an exponent up to ±999 and up to 5,000
   digits. A comma always separates, so `10,5` alone is two measurements.
 - An email is unreadable if it gives a field twice in its text or twice in its header, if the two

@@ -89,33 +89,37 @@ fn plain_text(email: mime.Part) -> Text {
     _ = part.decoded_body_strict()
     decoded = part.text_lossy()
     body = decoded.trim_prefix("\u{FEFF}")
-    texts.push(if may_split_words(part.headers) { rejoined(body) } else { body })
+    texts.push(rejoined(body, part.headers))
   }
 
   texts.join("\n\n")
 }
 
-// With these parameters, a mail program may break a line anywhere, even in a number (RFC 3676).
-fn may_split_words(headers: mime.Headers) -> Bool {
-  headers.param_lossy("content-type", "format")?.lower_ascii() == "flowed"
-    and headers.param_lossy("content-type", "delsp")?.lower_ascii() == "yes"
-}
+// In flowed text, a space at the end of a line marks a break that a mail program made, and one at
+// the start is only padding (RFC 3676). With delsp=yes the mark isn't part of the text, so the
+// break may be anywhere, even in a number.
+fn rejoined(body: Str, headers: mime.Headers) -> Text {
+  if headers.param_lossy("content-type", "format")?.lower_ascii() != "flowed" { return body }
 
-// A space at the end of a line marks such a break, and one at the start is only padding. Quoted
-// lines are left alone, since they hold no fields.
-fn rejoined(flowed: Str) -> Text {
+  deletes_space = headers.param_lossy("content-type", "delsp")?.lower_ascii() == "yes"
+  lines = body.lines()
   var text = ""
-  for padded in flowed.lines() {
+  for at, padded in lines {
     line = padded.strip_prefix(" ") else padded
-    if line.strip_suffix(" ") is some(start) and line != "-- " and not padded.starts_with(">") {
-      text.add(start)
-    } else {
+    is_wrapped = line.ends_with(" ") and not lines[at..].first_items(2).any(stands_alone)
+    if not is_wrapped {
       text.add("{line}\n")
+    } else {
+      text.add(if deletes_space { line.trim_suffix(" ") } else { line })
     }
   }
 
-  if flowed.ends_with("\n") { text } else { text.trim_suffix("\n") }
+  if body.ends_with("\n") { text } else { text.trim_suffix("\n") }
 }
+
+// A signature's dashes are never joined to another line. Nor are quoted lines, which hold no
+// fields.
+fn stands_alone(line: Str) -> Bool { line == "-- " or line.starts_with(">") }
 
 // If the header names nobody, the mbox's separator line does.
 fn sender(message: mbox.Message, email: mime.Part) -> Text {

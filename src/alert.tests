@@ -98,6 +98,11 @@ test "wrapping flowed text at any of its spaces doesn't change the alert" (
   expect outcome_of("{header}\n\n{wrapped}") == outcome_of("Subject: a\n\n{text}")
 }
 
+test "a space at the end of a field doesn't join it to a signature or a quotation" {
+  header = "Content-Type: text/plain; format=flowed" + each("", "; delsp=yes")
+  expect chart_of("{header}\n\n{body}Chart: Bore \n{each("-- ", "> Hi")}\nAnn\n")?.name == "Bore"
+}
+
 test "other line breaks separate measurements, even after a space" {
   header = "Content-Type: text/plain" + each("", "; format=flowed", "; delsp=yes")
   expect summary("{header}\n\nCenter line: 10\nSigma: 0.1\nMeasurements: 10.1 10.2 \n5\n")
