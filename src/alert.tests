@@ -40,6 +40,10 @@ test "fields can be in the header, or in both places if they agree" {
   expect summary("X-Sigma: 0.1\nX-Sigma: 0.2\n\n{body}") == "Sigma is given more than once"
 }
 
+test "the header and the text agree if they write the same numbers differently" {
+  expect summary(each("X-Sigma: 0.10", "X-Measurements: 10.1,10.25") + "\n\n{body}") == "20.35/2"
+}
+
 test "a damaged email is unreadable, even if its numbers look fine" {
   expect summary("Subject: a\n\n{body[..body.size - 2]}") == EmailError.cut_off.reason()
   expect summary(alternatives).starts_with("the email is malformed: ")
