@@ -118,6 +118,37 @@ test "no field may be given twice, or differ between the header and the text" {
   expect fields.merge(Fields.of_text("{field.title}: 2")) fails FieldError.conflicting(_)
 }
 
+table Notation   | suffix: Str {
+  plain          | ""
+  trailing_zeros | ".00"
+  exponent       | "0E-1"
+}
+
+type Small = Int where -1 <= it <= 1
+type Written = List<(Small, Notation)> where 1 <= it.size <= 2
+
+fn field_with(field: Field, numbers: Written, separator: Str) -> Fields {
+  list = numbers.map(((value, notation)) => "{value}{notation.suffix}").join(separator)
+  Fields.of_text("{field.title}: {list}")
+}
+
+test "the header and the text agree just when their numbers are equal" (a: Written, b: Written) {
+  field = each(Field.measurements, :center_line, :sigma)
+  var fields = field_with(field, a, ", ")
+  other = field_with(field, b, each(", ", ";"))
+  if a.map(number => number.0) == b.map(number => number.0) {
+    fields.merge(other)
+  } else {
+    expect fields.merge(other) fails FieldError.conflicting(_)
+  }
+}
+
+test "names aren't compared as numbers" {
+  field = each(Field.chart, :subgroup)
+  var fields = Fields.of_text("{field.title}: 1.1")
+  expect fields.merge(Fields.of_text("{field.title}: 1.10")) fails FieldError.conflicting(_)
+}
+
 fn reason_for(text: Str) -> Text {
   _ = subgroup_of(text) catch e { return e.reason() }
   "readable"
