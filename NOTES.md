@@ -42,6 +42,7 @@
   digits. A comma always separates, so `10,5` alone is two measurements.
 - An email is unreadable if it gives a field twice in its text or twice in its header, if the two
   disagree, if its sigma isn't above zero, or if its MIME structure or encoding is damaged.
+- Numbers in the header and the text agree if they're equal, as 0.1 and 0.10 are.
 - An email that ends in the middle of a line is unreadable, unless it's a complete multipart.
   So is a last email whose decoded text does, unless a blank line or Base64's padding closes it.
   A file that's cut off exactly at the end of a line of text is taken to be whole.

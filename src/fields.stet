@@ -75,9 +75,22 @@ pub fn Fields.of_header(header: [(Str, Text)]) -> Fields {
 pub fn Fields.merge(edit self, other: Fields) {
   for field in Field.all {
     value = other.get(field) else continue
-    if @get(field) is some(own) and own != value { fail FieldError.conflicting(field) }
+    if @get(field) is some(own) and not field.values_agree(own, value) {
+      fail FieldError.conflicting(field)
+    }
+
     @values[field] = value
   }
+}
+
+// Numbers agree if they're equal, however they're written.
+fn Field.values_agree(self, a: Str, b: Str) -> Bool {
+  if self is :subgroup | :chart { return a == b }
+  canonical_numbers(a) == canonical_numbers(b)
+}
+
+fn canonical_numbers(list: Str) -> List<Text> {
+  split_measurements(list).map(item => Number.parse(item)?.text() else item)
 }
 
 // Mail programs wrap long lines, so the measurements go on until something clearly ends them: a
