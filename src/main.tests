@@ -311,13 +311,25 @@ test "wherever a file is cut off, its last email gives the whole mean or is unre
   })
 }
 
+// A long search can draw bytes that make a real alert.
+fn is_alert(bytes: [u8]) -> Bool {
+  alert.read_message(mbox.Message { bytes: concat([bytes, "\n"]) }) is :point(_)
+}
+
+test "an email that's only three header fields is a point" with scenarios {
+  with_tool(() => {
+    expect summary_of("{separator}Centerline:0\nSigma:1\nMeasurements:0\n\n")
+      == "1 message: 1 point on 1 chart, 0 unreadable. 0 signals."
+  })
+}
+
 test "every message is a point or is listed, whatever it holds" (contents: List<List<u8>?>)
     with scenarios {
   var file = List<u8>(), junk_numbers = List<Text>()
   for at, content in contents {
     if content is some(bytes) {
       mbox.write(mbox.Message { bytes }, edit file)
-      junk_numbers.push("{at + 1}")
+      if not is_alert(bytes) { junk_numbers.push("{at + 1}") }
     } else {
       file.extend(email("0"))
     }
