@@ -4,13 +4,27 @@
 1. **What does an alert look like?** The spec gives no sample. We read `Name: value` lines from the
    text or the header. Check that against a real controller's email.
 2. **Do several controllers share one run?** We assume not. Each sender has its own chart, since
-   mixing lines would both invent runs and hide real ones.
+   mixing lines would both invent runs and hide real ones. But only the address and `Chart` tell
+   them apart. `Line 3 <alerts@x>` and `Line 4 <alerts@x>` share a chart, which can invent a run,
+   and an alert that a colleague forwarded is on the colleague's chart, which can hide one.
 3. **Is sigma that of the means?** We assume so, because the spec calls it the chart's. It isn't
    divided by the square root of the subgroup's size.
 4. **May a point be in signals of different rules?** The spec's first line could forbid it, but its
    last paragraph only forbids two signals of the same rule. We follow the last paragraph, so a
    point beyond three sigma can also be one of rule 2's two points.
 5. **Is an alert that was saved twice one point?** It's two, as every readable message is a point.
+   So one point beyond 2 sigma, saved twice, fires rule 2. An alert that a mail program has only
+   marked as deleted counts too. We could list both as unreadable, by Message-ID and by that mark.
+6. **Do saved files always end with a blank line?** We don't assume so. So a file that's cut off
+   exactly at the end of a line of text looks whole, and its last mean may lack measurements. If
+   they always do, we could refuse such an email. An email that was cut off at any line's end also
+   looks whole once more mail is appended.
+7. **Can a measurement have a comma in it?** We assume not. A lone `10,5` or `1,234.5` is read as two
+   measurements, which gives a wrong mean with no warning. The other choice is to refuse a list of
+   two that has no space. For the same doubt, `1.1,1.2,` wrapped before `1.3,1.4` is unreadable.
+8. **What else can be in or below a list?** Numbers below a line such as `ERR: 2` are taken to be
+   that line's own, so if they were measurements, the mean lacks them, with no warning. The other
+   choice is to refuse any email with a line of just numbers outside its list.
 
 ## Rules that must always hold
 1. Every signal is real: the subgroups that it names do break its rule.
@@ -45,10 +59,10 @@
 - Numbers in the header and the text agree if they're equal, as 0.1 and 0.10 are.
 - An email that ends in the middle of a line is unreadable, unless it's a complete multipart.
   So is a last email whose decoded text does, unless a blank line or Base64's padding closes it.
-  A file that's cut off exactly at the end of a line of text is taken to be whole.
 - A message starts at a `From ` line whose rest has a time and a year, is just an address, is empty
   or starts with a dash. After the first, any other such as `From root` starts one if the file ends
   in it, or if a header with From, Subject or Message-ID follows. So does a separator with the usual
   date that was appended to an unfinished line.
+- A header field that isn't encoded is read as UTF-8 or Windows-1252, whatever the text's charset.
 - HTML and attachments aren't read.
 - A mean is rounded only for printing, and never onto a boundary that it's beyond.

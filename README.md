@@ -55,8 +55,8 @@ The proofs start from the numbers and the chart that were read from each email.
     rule, which is complete by the last of them.
   - No message is in two signals of the same rule.
   - The signals are in the order of their last points, and then by rule.
-- The shift has as many messages as were found in the file. Each is recorded exactly once, as a point
-  or as unreadable, and the points stay in their order.
+- Every message that was found in the file is recorded exactly once, as a point or as unreadable, and
+  the points stay in their order. Finding the messages is only tested.
 - The report has a heading for each signal that it's given, a line below that for each of its points,
   and a line for each unreadable email. Unless writing fails, all of its lines are printed.
 
@@ -66,7 +66,8 @@ The proofs don't say that the program always finishes, or never panics or runs o
 
 - Splitting the mbox into messages, decoding them, finding their fields and reading their numbers.
   That includes which chart an email belongs to, and whether it's unreadable.
-- What each line of the report says, including the rules' titles, the rounded means and the summary.
+- What each line of the report says, including the rules' titles, the rounded means and the summary,
+  and that the report has no other lines.
 - That the command hands each step's result to the next, and its exit codes. Its whole output is
   compared with a plain model's, on generated mbox files.
 - Its speed. A file of 100,000 alerts takes about a second.
