@@ -138,6 +138,105 @@ test "charts that differ in their name or their sender don't share a run" with s
   })
 }
 
+// An alert from line 3, with the Message-ID <id@plant.example> if there's an id.
+fn line3_alert(subgroup: Int, measurements: Str, id: Str? = none) -> Text {
+  id_line = id.map(name => "Message-ID: <{name}@plant.example>\n") else ""
+  "From line3@plant.example Thu Jan  7 06:00:00 2027\n"
+    + "From: line3@plant.example\nSubject: Subgroup {subgroup}\n{id_line}\n"
+    + "Subgroup: {subgroup}\nCenter line: 10\nSigma: 0.1\nMeasurements: {measurements}\n\n"
+}
+
+fn expect_findings(emails: [Text], report: Str) {
+  with_tool(() => {
+    expect run_command("-", input: emails.join(""))
+      == CommandResult { exit_code: 1, stdout: report }
+  })
+}
+
+test "an alert that's saved twice doesn't raise a signal" with scenarios {
+  saved = line3_alert(101, "10.24, 10.26", "a")
+  report = """
+    Unreadable emails
+      message 2, "Subgroup 101": a copy of message 1
+
+    2 messages: 1 point on 1 chart, 1 unreadable. 0 signals.
+
+    """
+  expect_findings([saved, saved], report)
+}
+
+test "copies neither join a run nor break it" with scenarios {
+  emails = [
+    line3_alert(101, "10.25", "a"),
+    line3_alert(102, "10.0", "b"),
+    line3_alert(102, "10.0", "b").replace("From: ", "Status: RO\nFrom: "),
+    line3_alert(101, "10.250", "a").replace("Sigma: 0.1", "Sigma: 0.10"),
+    line3_alert(102, "10.0", "b"),
+    line3_alert(103, "10.27", "c"),
+  ]
+  report = """
+    Rule 2: two of three beyond 2 sigma, above the center line, on the chart from line3@plant.example
+      message 1, subgroup 101: mean 10.25 (center line 10, sigma 0.1)
+      message 6, subgroup 103: mean 10.27 (center line 10, sigma 0.1)
+
+    Unreadable emails
+      message 3, "Subgroup 102": a copy of message 2
+      message 4, "Subgroup 101": a copy of message 1
+      message 5, "Subgroup 102": a copy of message 2
+
+    6 messages: 3 points on 1 chart, 3 unreadable. 1 signal.
+
+    """
+  expect_findings(emails, report)
+}
+
+test "a Message-ID that's reused or missing doesn't make a copy" with scenarios {
+  without_id = line3_alert(7, "10.22").replace("line3", "line4")
+  emails = [
+    line3_alert(101, "10.25", "a"),
+    line3_alert(102, "10.25", "a"),
+    line3_alert(102, "10.01", "a"),
+    line3_alert(101, "10.25", "a").replace("Subgroup: ", "Chart: Bore\nSubgroup: "),
+    without_id,
+    without_id,
+  ]
+  report = """
+    Rule 2: two of three beyond 2 sigma, above the center line, on the chart from line3@plant.example
+      message 1, subgroup 101: mean 10.25 (center line 10, sigma 0.1)
+      message 2, subgroup 102: mean 10.25 (center line 10, sigma 0.1)
+
+    Rule 2: two of three beyond 2 sigma, above the center line, on the chart from line4@plant.example
+      message 5, subgroup 7: mean 10.22 (center line 10, sigma 0.1)
+      message 6, subgroup 7: mean 10.22 (center line 10, sigma 0.1)
+
+    6 messages: 6 points on 3 charts, 0 unreadable. 2 signals.
+
+    """
+  expect_findings(emails, report)
+}
+
+test "a whole alert after a damaged save is a point, even if it's marked as deleted"
+    with scenarios {
+  whole = line3_alert(101, "10.41, 10.43", "a")
+  emails = [
+    line3_alert(101, "10.41, ERR", "a"),
+    whole.replace("From: ", "X-Status: D\nFrom: "),
+    whole,
+  ]
+  report = """
+    Rule 1: one point beyond 3 sigma, above the center line, on the chart from line3@plant.example
+      message 2, subgroup 101: mean 10.42 (center line 10, sigma 0.1)
+
+    Unreadable emails
+      message 1, "Subgroup 101": Measurements has "ERR" where a number should be
+      message 3, "Subgroup 101": a copy of message 2
+
+    3 messages: 1 point on 1 chart, 2 unreadable. 1 signal.
+
+    """
+  expect_findings(emails, report)
+}
+
 test "an alert from nobody is still a point" with scenarios {
   with_tool(() => {
     expect run_command("-", input: email("4").replace(separator, "From \n")).stdout.lines()[0]
