@@ -114,7 +114,7 @@ test "the whole report and the exit code match a plain model's" (stretches: Stre
   messages = model.messages_of(stretches)
   is_quiet = model.signals(messages).is_empty() and not messages.has(:junk)
   with_tool(() => {
-    expect run_command("-", input: model.file(messages))
+    expect run_command("-", input: model.emails(messages).join(""))
       == CommandResult { exit_code: if is_quiet { 0 } else { 1 }, stdout: model.report(messages) }
   })
 }
@@ -235,6 +235,88 @@ test "a whole alert after a damaged save is a point, even if it's marked as dele
 
     """
   expect_findings(emails, report)
+}
+
+// The lines of the report's signals, with each point known only by its subgroup.
+fn unnumbered_signals(emails: [Text]) -> List<Text> {
+  output = run_command("-", input: emails.join("")).stdout
+  output.lines().filter_map(line => {
+    if line.starts_with("Rule ") {
+      copy line
+    } else {
+      line.cut_text(", subgroup ").1.map(rest => copy rest)
+    }
+  })
+}
+
+type Copies = List<(u8, u8)> where 1 <= it.size <= 8
+
+test "copies of alerts, anywhere after them, don't change the signals" (
+  stretches: Stretches,
+  copies: Copies,
+) with scenarios {
+  emails = model.emails(model.messages_of(stretches))
+  if emails.is_empty() { return }
+
+  var with_copies = copy emails
+  for (original, distance) in copies {
+    at = Int(original) % with_copies.size
+    with_copies.insert(at + 1 + Int(distance) % (with_copies.size - at), with_copies[at])
+  }
+
+  with_tool(() => {
+    expect unnumbered_signals(with_copies) == unnumbered_signals(emails)
+  })
+}
+
+// Each save differs from the one before in at most one thing, so that many are copies or nearly so.
+type Change =
+  | id(model.Id)
+  | source(model.Source)
+  | label(model.Label?)
+  | center_line(model.Limit)
+  | sigma(model.Limit)
+  | readings(model.Readings)
+  | zeros(model.Zeros)
+
+fn saves_of(changes: [Change]) -> List<model.Save> {
+  var save = model.Save {}, saves: List<model.Save> = [save]
+  for change in changes {
+    match change {
+      :id(id) => save.id = id
+      :source(source) => save.source = source
+      :label(label) => save.label = label
+      :center_line(center_line) => save.center_line = center_line
+      :sigma(sigma) => save.sigma = sigma
+      :readings(readings) => save.readings = readings
+      :zeros(zeros) => save.zeros = zeros
+    }
+
+    saves.push(save)
+  }
+
+  saves
+}
+
+type Changes = List<Change> where it.size <= 30
+
+test "just the alerts that repeat an earlier one are listed, as copies of the first" (
+  changes: Changes,
+) with scenarios {
+  saves = saves_of(changes)
+  var file = "", expected = List<Text>()
+  for at, save in saves {
+    file.add(save.email("Save {at + 1}"))
+    if saves[..at].find_where(earlier => save.repeats(earlier)) is some(first) {
+      expected.push("  message {at + 1}, \"Save {at + 1}\": a copy of message {first + 1}")
+    }
+  }
+
+  with_tool(() => {
+    output = run_command("-", input: file).stdout
+    expect output.lines().filter(line => line.has('"')).join("\n") == expected.join("\n")
+    expect output.contains(": {saves.size - expected.size} point")
+  })
 }
 
 test "an alert from nobody is still a point" with scenarios {

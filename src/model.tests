@@ -63,12 +63,13 @@ fn mean(number: Int, halves: HalfSigmas) -> Int {
   center_line(number) + halves * half_sigma(number)
 }
 
-// Returns the mbox that holds these messages.
-pub fn file(messages: [Message]) -> Text {
-  var text = ""
+// Returns each message as it's saved in an mbox. Their Message-IDs are reused.
+pub fn emails(messages: [Message]) -> List<Text> {
+  var saved = List<Text>()
   for at, message in messages {
     number = at + 1
-    text.add("From mailer@x Thu Jan  7 06:00:00 2027\nSubject: Email {number}\n")
+    var text = "From mailer@x Thu Jan  7 06:00:00 2027\nSubject: Email {number}\n"
+    text.add("Message-ID: <{number % 2}@x>\n")
     match message {
       :junk => text.add("\nLunch?\n\n")
       :mean(source, halves) => {
@@ -80,9 +81,11 @@ pub fn file(messages: [Message]) -> Text {
         text.add("Measurements: {middle - 1}, {10 * middle + 3}e-1, {100 * middle + 70}e-2\n\n")
       }
     }
+
+    saved.push(text)
   }
 
-  text
+  saved
 }
 
 // Returns all that the program should print for these messages.
@@ -126,4 +129,51 @@ fn signal_text(messages: [Message], signal: Summary) -> Text {
 
 fn counted(count: Int, noun: Str) -> Text {
   if count == 1 { "1 {noun}" } else { "{count.with_commas()} {noun}s" }
+}
+
+// Ways to write a Message-ID, and the ID that each one is.
+pub table Id | line: Str                         | id: Str? {
+  plain      | "Message-ID: <a@x>\n"             | "<a@x>"
+  spaced     | "message-id:\n \t<a@x> \n"        | "<a@x>"
+  capital    | "Message-ID: <A@x>\n"             | "<A@x>"
+  encoded    | "Message-ID: =?utf-8?Q?<a@x>?=\n" | "=?utf-8?Q?<a@x>?="
+  blank      | "Message-ID: \n"                  | none
+  missing    | ""                                | none
+}
+
+pub type Label = Int where 1 <= it <= 2
+pub type Limit = Int where 1 <= it <= 2
+pub type Reading = Int where -1 <= it <= 2
+pub type Readings = List<Reading> where 1 <= it.size <= 3
+pub type Zeros = Int where 0 <= it <= 2
+
+// One save of an alert. Its numbers are in tenths, and are written with `zeros` after them.
+pub data Save {
+  id: Id = :plain,
+  source: Source = :a_unnamed,
+  label: Label? = none,
+  center_line: Limit = 1,
+  sigma: Limit = 1,
+  readings: Readings = [1],
+  zeros: Zeros = 0,
+}
+
+pub fn Save.email(self, subject: Str) -> Text {
+  chart = @source.chart_name.map(name => "Chart: {name}\n") else ""
+  subgroup = @label.map(label => "Subgroup: {label}\n") else ""
+  "From {@source.sender}\nSubject: {subject}\n{@id.line}\n{chart}{subgroup}"
+    + "Center line: {@written(@center_line)}\nSigma: {@written(@sigma)}\n"
+    + "Measurements: {@readings.map(reading => @written(reading)).join(" ")}\n\n"
+}
+
+fn Save.written(self, tenths: Int) -> Text { "{tenths}.{"0".repeat(@zeros)}e-1" }
+
+pub fn Save.repeats(self, earlier: Save) -> Bool {
+  @id.id is not none
+    and @id.id == earlier.id.id
+    and @source == earlier.source
+    and @label == earlier.label
+    and @center_line == earlier.center_line
+    and @sigma == earlier.sigma
+    and @readings.sum() * earlier.readings.size == earlier.readings.sum() * @readings.size
 }
