@@ -12,17 +12,14 @@
 4. **May a point be in signals of different rules?** The spec's first line could forbid it, but its
    last paragraph only forbids two signals of the same rule. We follow the last paragraph, so a
    point beyond three sigma can also be one of rule 2's two points.
-5. **Is an alert that was saved twice one point?** It's two, as every readable message is a point.
-   So one point beyond 2 sigma, saved twice, fires rule 2. An alert that a mail program has only
-   marked as deleted counts too. We could list both as unreadable, by Message-ID and by that mark.
-6. **Do saved files always end with a blank line?** We don't assume so. So a file that's cut off
+5. **Do saved files always end with a blank line?** We don't assume so. So a file that's cut off
    exactly at the end of a line of text looks whole, and its last mean may lack measurements. If
    they always do, we could refuse such an email. An email that was cut off at any line's end also
    looks whole once more mail is appended.
-7. **Can a measurement have a comma in it?** We assume not. A lone `10,5` or `1,234.5` is read as two
+6. **Can a measurement have a comma in it?** We assume not. A lone `10,5` or `1,234.5` is read as two
    measurements, which gives a wrong mean with no warning. The other choice is to refuse a list of
    two that has no space. For the same doubt, `1.1,1.2,` wrapped before `1.3,1.4` is unreadable.
-8. **What else can be in or below a list?** Numbers below a line such as `ERR: 2` are taken to be
+7. **What else can be in or below a list?** Numbers below a line such as `ERR: 2` are taken to be
    that line's own, so if they were measurements, the mean lacks them, with no warning. The other
    choice is to refuse any email with a line of just numbers outside its list.
 
@@ -34,6 +31,8 @@
 4. A mean that's exactly on a zone boundary counts in the inner zone.
 5. Signals name points in the order of the messages in the file.
 6. Every message is either used as a point or reported as unreadable.
+7. Adding a copy of an alert anywhere after it never adds, removes or changes a signal, apart from
+   the messages' numbers.
 
 ## Other rules
 - Messages are numbered from 1 in the order of the file. Their dates are ignored.
@@ -43,6 +42,10 @@
 - A mean that's exactly on the center line is on neither side, and breaks a run of eight.
 - Each point is judged by the limits in its own email. A change of limits doesn't restart a run.
 - An unreadable email isn't a point, so it neither joins a run nor breaks it.
+- To find a copy, numbers are compared by their exact values, and Message-IDs byte for byte, apart
+  from space around them. If an email has several Message-IDs, the first counts.
+- Only a point can have copies, so a whole alert that follows a damaged save of itself is a point.
+- An alert that's marked as deleted still counts, since its subgroup was really sampled.
 - The sender is the From address, in any case, or the mbox separator's if there's no From.
 - Case, spaces, hyphens and underscores don't matter in a field's name, and "Centre line" works too.
 - Measurements go on over lines until a blank line, a `--` line or another `Name: value` line. They

@@ -41,6 +41,11 @@ are ignored.
 separated by commas, semicolons or spaces. Each sender has its own chart, or one for each `Chart`
 that it names, and the rules are applied to each chart separately. NOTES.md has the finer points.
 
+An alert that was saved twice counts once. It's a copy if an earlier point has the same Message-ID,
+chart, `Subgroup` (or neither has one), center line, sigma and mean, and it's then listed among the
+unreadable emails as `a copy of message N`. An alert with no Message-ID, or a blank one, is never a
+copy.
+
 ## What's proved
 
 The proofs start from the numbers and the chart that were read from each email.
@@ -57,6 +62,9 @@ The proofs start from the numbers and the chart that were read from each email.
   - The signals are in the order of their last points, and then by rule.
 - Every message that was found in the file is recorded exactly once, as a point or as unreadable, and
   the points stay in their order. Finding the messages is only tested.
+- No point is a copy of another. An alert that's a copy of a point is recorded as a copy of that
+  message, and leaves the points as they were. Any other readable alert is a point. Telling whether
+  two alerts are the same is only tested.
 - The report has a heading for each signal that it's given, a line below that for each of its points,
   and a line for each unreadable email. Unless writing fails, all of its lines are printed.
 
@@ -66,6 +74,8 @@ The proofs don't say that the program always finishes, or never panics or runs o
 
 - Splitting the mbox into messages, decoding them, finding their fields and reading their numbers.
   That includes which chart an email belongs to, and whether it's unreadable.
+- Whether two alerts are the same, and that the signals of a file with copies are those of the file
+  without them.
 - What each line of the report says, including the rules' titles, the rounded means and the summary,
   and that the report has no other lines.
 - That the command hands each step's result to the next, and its exit codes. Its whole output is

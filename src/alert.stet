@@ -2,13 +2,42 @@
 import extra/mbox
 import extra/mime
 import ./fields { FieldError, Fields }
+import ./number { Fraction }
 import ./zones { Subgroup }
 
 // Each controller has its own chart, or several if it names them.
 pub data Chart { sender: Text, name: Text? }
 
 // `label` is the controller's own name or number for the subgroup.
-pub data Alert { chart: Chart, label: Text?, subgroup: Subgroup }
+pub data Alert {
+  chart: Chart,
+  label: Text?,
+  subgroup: Subgroup,
+  message_id: List<u8>? = none,
+  subject: Text? = none,
+}
+
+// What an alert shares with its copies. Some controllers reuse a Message-ID, so that isn't enough.
+pub data Identity {
+  message_id: List<u8>,
+  chart: Chart,
+  label: Text?,
+  center_line: Text,
+  sigma: Text,
+  mean: Fraction,
+}
+
+// Returns none if the alert has no Message-ID, and so can't be known for a copy.
+pub fn Alert.identity(self) -> Identity? {
+  Identity {
+    message_id: try @message_id,
+    chart: @chart,
+    label: @label,
+    center_line: @subgroup.center_line.text(),
+    sigma: @subgroup.sigma.text(),
+    mean: @subgroup.exact_mean(),
+  }
+}
 
 pub data Unreadable { subject: Text?, reason: Text }
 
@@ -55,7 +84,8 @@ fn read_alert(
     fail EmailError.cut_off
   }
 
-  header = email.headers.fields().map(field => {
+  header_fields = email.headers.fields()
+  header = header_fields.map(field => {
     (field.name, mime.decode_header_text(field.unfolded_value()))
   })
 
@@ -69,7 +99,16 @@ fn read_alert(
     chart: Chart { sender: sender(message, email), name: fields.get(:chart) },
     label: fields.get(:subgroup),
     subgroup: fields.subgroup(),
+    message_id: message_id(header_fields),
+    subject: email.headers.get_text("subject"),
   }
+}
+
+// Returns none if it's missing or blank. It isn't decoded, since that could make two IDs alike.
+fn message_id(header: [mime.Field]) -> List<u8>? {
+  field = try header.first_where(field => field.name.equals_no_case_ascii("message-id"))
+  id = field.unfolded_value()
+  if id.is_empty() { none } else { id }
 }
 
 // An encoding breaks lines anywhere, so the stored lines can be whole when the text's last one

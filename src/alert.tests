@@ -96,7 +96,7 @@ test "wrapping flowed text at any of its spaces doesn't change the alert" (
     wrapped.add(word)
   }
 
-  header = "Content-Type: text/plain; format=flowed"
+  header = "Subject: a\nContent-Type: text/plain; format=flowed"
     + if deletes_space { "; delsp=yes" } else { "" }
   expect outcome_of("{header}\n\n{wrapped}") is :point(_)
   expect outcome_of("{header}\n\n{wrapped}") == outcome_of("Subject: a\n\n{text}")
@@ -152,4 +152,22 @@ test "flowed text that's cut off inside its Base64 is unreadable" {
       + "{codec.base64(body[..51])}\n"
   expect read_message(mbox.Message { bytes: copy email.bytes }, may_be_cut: true)
     == :unreadable(Unreadable { subject: none, reason: EmailError.cut_off.reason() })
+}
+
+fn identity_of(id: [u8], measurements: Str = "1") -> Identity? {
+  email =
+    concat(["Message-ID: ", id, "\n\nCenter line: 0\nSigma: 1\nMeasurements: {measurements}\n"])
+  :point(alert) = outcome_of(email) else panic("it's a whole alert")
+  alert.identity()
+}
+
+test "a copy has exactly the same mean, and not just the same rounded one" {
+  expect identity_of("a", "0 0 1") == identity_of("a", "0 0 0 0 0.500 1.5")
+  expect identity_of("a", "0 0 1") != identity_of("a", each("0.33", "0 0 -1", "0 1"))
+  expect identity_of("a", "-0.00") == identity_of("a", "-1 1")
+}
+
+test "Message-IDs differ if their bytes do, even if they'd be shown alike" {
+  expect identity_of([0xD8]) != identity_of("\u{D8}")
+  expect identity_of("<a b@x>") != identity_of("<a  b@x>")
 }

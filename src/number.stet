@@ -84,6 +84,25 @@ pub fn Number.div(self, divisor: Int, places: Size) -> Number {
   Number { units, places }
 }
 
+// A fraction in its lowest terms, so that `==` compares values.
+pub data Fraction { numerator: big.Integer, denominator: big.Integer }
+
+// Returns the quotient, with nothing rounded.
+pub fn Number.div_exact(self, divisor: Int) -> Fraction {
+  require divisor > 0
+
+  denominator = power_of_ten(@places).mul_int(divisor)
+  common = @units.magnitude.gcd(denominator.magnitude).to_integer()
+  Fraction {
+    numerator: without_factor(@units, common),
+    denominator: without_factor(denominator, common),
+  }
+}
+
+fn without_factor(number: big.Integer, factor: big.Integer) -> big.Integer {
+  number.div_rem_truncated(factor)?.quotient else panic("a factor isn't zero")
+}
+
 // Returns the number with no exponent, and no zeros at the end of its fraction.
 pub fn Number.text(self) -> Text {
   sign = if @units.negative { "-" } else { "" }

@@ -33,6 +33,23 @@ test "sums are exact, and quotients are rounded" {
   expect parsed("-2").div(3, 2).text() == "-0.67"
 }
 
+type Divisor = Int where 1 <= it <= 1000
+
+test "an exact quotient has the right value, and one form however it was reached" (
+  units: Int,
+  places: u8,
+  divisor: Divisor,
+  factor: Divisor,
+) {
+  number = Number { units: big.Integer.from_int(units), places }
+  quotient = number.div_exact(divisor)
+  expect quotient.numerator.mul(power_of_ten(places)).mul_int(divisor)
+    == number.units.mul(quotient.denominator)
+
+  multiple = Number { units: number.units.mul_int(100 * factor), places: number.places + 2 }
+  expect multiple.div_exact(divisor * factor) == quotient
+}
+
 test "a number's text reads back as the same value" (units: Int, places: u8) {
   number = Number { units: big.Integer.from_int(units), places }
   expect parsed(number.text()).units_at(places) == number.units

@@ -1,7 +1,7 @@
 // A shift's messages, numbered from 1 in the order of the file, and the signals among them.
 part proofs/shift
 
-import ./alert { Alert, Chart, Outcome, Unreadable }
+import ./alert { Alert, Chart, Identity, Outcome, Unreadable }
 import ./run_rules { Rule }
 import ./zones { Side, Sigmas, Zone }
 
@@ -9,7 +9,12 @@ pub data Point { message: Size, alert: Alert }
 pub data Skipped { message: Size, email: Unreadable }
 pub data Signal { rule: Rule, side: Side, points: List<Point> } where points.size > 0
 
-pub type Shift { pub readonly points: List<Point> = [], pub readonly skipped: List<Skipped> = [] }
+// `originals` has the message of each point that could be copied.
+pub type Shift {
+  pub readonly points: List<Point> = [],
+  pub readonly skipped: List<Skipped> = [],
+  originals: Map<Identity, Size> = Map(),
+}
   // Every message is a point or is skipped as unreadable, and only once.
   claim every number: Int {
     @points.count(point => point.message == number) + @skipped.count(skip => skip.message == number)
@@ -18,6 +23,19 @@ pub type Shift { pub readonly points: List<Point> = [], pub readonly skipped: Li
   // The points are in the order of their messages.
   claim every point in @points { point.message <= @points.size + @skipped.size }
   claim is_in_file_order(@points)
+  // No point is a copy of another.
+  claim every later in 0..@points.size {
+    every earlier in 0..later { not is_copy(@points[later].alert, @points[earlier].alert) }
+  }
+  // `originals` has every point that has an identity, and nothing else.
+  claim every point in @points {
+    if point.alert.identity() is some(identity) { @originals.get(identity) == point.message }
+  }
+  claim every identity, message in @originals {
+    any point in @points {
+      point.message == message and point.alert.identity() == identity
+    }
+  }
 
 pub fn Shift.new() -> Shift { Shift {} }
 
@@ -25,22 +43,56 @@ pub fn Shift.message_count(self) -> Size { @points.size + @skipped.size }
 
 // Records what came of the file's next message.
 pub fn Shift.add(edit self, take outcome: Outcome) {
+  // An alert is a point unless it's a copy of one. A copy leaves the points as they were.
   claim match old outcome {
-    :point(alert) => @points.size == (old @points).size + 1
-      and @points.last()?.alert == alert
-      and @points[..@points.size - 1] == old @points
-      and @skipped == old @skipped
-    :unreadable(email) => @skipped.size == (old @skipped).size + 1
-      and @skipped.last()?.email == email
-      and @skipped[..@skipped.size - 1] == old @skipped
-      and @points == old @points
+    :point(alert) => if (old @points).any(point => is_copy(alert, point.alert)) {
+      any point in @points {
+        is_copy(alert, point.alert) and @adds_skipped(old self, copy_notice(alert, point.message))
+      }
+    } else {
+      @adds_point(old self, alert)
+    }
+    :unreadable(email) => @adds_skipped(old self, email)
   }
 
   message = @message_count() + 1
   match take outcome {
-    :point(alert) => @points.push(Point { message, alert })
+    :point(alert) => {
+      if alert.identity() is some(identity) {
+        if @originals.get(identity) is some(original) {
+          @skipped.push(Skipped { message, email: copy_notice(alert, original) })
+          return
+        }
+
+        @originals[identity] = message
+      }
+
+      @points.push(Point { message, alert })
+    }
     :unreadable(email) => @skipped.push(Skipped { message, email })
   }
+}
+
+fn copy_notice(alert: Alert, original: Size) -> Unreadable {
+  Unreadable { subject: alert.subject, reason: "a copy of message {original}" }
+}
+
+spec fn is_copy(alert: Alert, earlier: Alert) -> Bool {
+  alert.identity() is not none and alert.identity() == earlier.identity()
+}
+
+spec fn Shift.adds_point(self, before: Shift, alert: Alert) -> Bool {
+  @points.size == before.points.size + 1
+    and @points.last()?.alert == alert
+    and @points[..@points.size - 1] == before.points
+    and @skipped == before.skipped
+}
+
+spec fn Shift.adds_skipped(self, before: Shift, email: Unreadable) -> Bool {
+  @skipped.size == before.skipped.size + 1
+    and @skipped.last()?.email == email
+    and @skipped[..@skipped.size - 1] == before.skipped
+    and @points == before.points
 }
 
 // Returns the signals of every chart, in the order in which they were completed, and then by rule.

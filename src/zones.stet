@@ -1,6 +1,6 @@
 // Where a subgroup's mean lies on its chart.
 import big
-import ./number { Number }
+import ./number { Fraction, Number }
 
 pub type Side = above | below
 
@@ -38,6 +38,8 @@ pub fn Subgroup.of(measurements: [Number], center_line: Number, sigma: Number) -
 }
 
 fn Subgroup.places(self) -> Size { max(@total.places, max(@center_line.places, @sigma.places)) }
+
+pub fn Subgroup.exact_mean(self) -> Fraction { @total.div_exact(@count) }
 
 // This is only for showing. It keeps an extra place for each digit of the count, which is enough
 // that a mean beyond a boundary never appears to be on it.

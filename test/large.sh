@@ -20,3 +20,20 @@ code=0
 # one's mean is exactly on the 3 sigma boundary.
 expected='100,001 messages: 100,001 points on 11 charts, 0 unreadable. 187,500 signals.'
 [ "$(tail -n 1 out)" = "$expected" ] || { tail -n 1 out; exit 1; }
+
+# Copies are found quickly even if every alert has the same Message-ID, and only the means differ.
+awk 'BEGIN {
+  for (i = 0; i < 100000; i++) {
+    printf "From line@plant.example Thu Jan  7 06:00:00 2027\nMessage-ID: <a@plant.example>\n\n"
+    printf "Center line: 10\nSigma: 0.1\nMeasurements: 10.%06d\n\n", i
+  }
+}' > once
+cat once once > in
+
+code=0
+"$PROGRAM" in > out || code=$?
+[ "$code" = 1 ]
+
+# The first mean is on the center line, and the rest are within 1 sigma above it.
+expected='200,000 messages: 100,000 points on 1 chart, 100,000 unreadable. 12,499 signals.'
+[ "$(tail -n 1 out)" = "$expected" ] || { tail -n 1 out; exit 1; }
