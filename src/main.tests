@@ -319,6 +319,51 @@ test "just the alerts that repeat an earlier one are listed, as copies of the fi
   })
 }
 
+test "one reading with a comma in it isn't taken for two" with scenarios {
+  in_header = "From line3@plant.example Thu Jan  7 06:00:00 2027\n"
+    + "From: line3@plant.example\nSubject: Subgroup 103\n"
+    + "X-Center-Line: 1200\nX-Sigma: 5\nX-Measurements: 1.201,5\n\nSee the header.\n\n"
+  emails = [
+    line3_alert(101, "10,1"),
+    line3_alert(102, "1,201.5").replace("10\nSigma: 0.1", "1200\nSigma: 5"),
+    in_header,
+    line3_alert(104, "10.1,10.7"),
+    line3_alert(105, "9,10,11"),
+    line3_alert(106, "9, 11"),
+  ]
+  report = """
+    Rule 1: one point beyond 3 sigma, above the center line, on the chart from line3@plant.example
+      message 4, subgroup 104: mean 10.4 (center line 10, sigma 0.1)
+
+    Unreadable emails
+      message 1, "Subgroup 101": Measurements has "10,1", which may be one number
+      message 2, "Subgroup 102": Measurements has "1,201.5", which may be one number
+      message 3, "Subgroup 103": Measurements has "1.201,5", which may be one number
+
+    6 messages: 3 points on 1 chart, 3 unreadable. 1 signal.
+
+    """
+  expect_findings(emails, report)
+}
+
+test "a list that's wrapped after a comma is read if its numbers have decimal points"
+    with scenarios {
+  report = """
+    Rule 1: one point beyond 3 sigma, above the center line, on the chart from line3@plant.example
+      message 1, subgroup 101: mean 10.55 (center line 10, sigma 0.1)
+
+    Unreadable emails
+      message 2, "Subgroup 102": Measurements has "10,4" where a number should be
+
+    2 messages: 1 point on 1 chart, 1 unreadable. 1 signal.
+
+    """
+  expect_findings(
+    [line3_alert(101, "10.4,10.5,\n10.6,10.7"), line3_alert(102, "10,4,\n10,6")],
+    report,
+  )
+}
+
 test "an alert from nobody is still a point" with scenarios {
   with_tool(() => {
     expect run_command("-", input: email("4").replace(separator, "From \n")).stdout.lines()[0]
