@@ -171,3 +171,66 @@ test "Message-IDs differ if their bytes do, even if they'd be shown alike" {
   expect identity_of([0xD8]) != identity_of("\u{D8}")
   expect identity_of("<a b@x>") != identity_of("<a  b@x>")
 }
+
+// Where an alert has its list. If it's in both places, the other has the numbers set plainly apart.
+type Place = in_text | in_header | in_text_too | in_header_too
+
+fn email_with_list(list: Str, place: Place, plain_list: Str) -> Text {
+  in_header = "X-Measurements: {list.replace("\n", "\n ")}\n"
+  in_text = "Measurements: {list}\n"
+  (header, text) = match place {
+    :in_text => ("", in_text)
+    :in_header => (in_header, "")
+    :in_text_too => ("X-Measurements: {plain_list}\n", in_text)
+    :in_header_too => (in_header, "Measurements: {plain_list}\n")
+  }
+
+  "Subject: a\n{header}\nCenter line: 10\nSigma: 0.1\n{text}".replace("\n", each("\n", "\r\n"))
+}
+
+type Thousands = Int where -999 <= it <= 999
+type Units = Int where 0 <= it <= 999
+
+test "one reading never counts as two, whichever way it's punctuated" (
+  thousands: Thousands,
+  units: Units,
+  fraction: u8,
+  place: Place,
+) {
+  group = units.zero_pad(3)
+  reading = each(
+    "{thousands},{fraction}",
+    "{thousands},{fraction}E-2",
+    "{thousands},{group}",
+    "{thousands},{group}.{fraction}",
+    "{thousands}.{group},{fraction}",
+  )
+  expect summary(email_with_list(reading, place, reading.replace(",", "; ")))
+    == "Measurements has \"{reading}\", which may be one number"
+}
+
+data Item { value: i16, has_point: Bool, starts_line: Bool }
+type Items = List<Item> where 1 <= it.size <= 6
+
+test "a list with bare commas is read whole, unless a comma may be part of a number" (
+  items: Items,
+  place: Place,
+) {
+  all_have_points = each(true, false)
+  numbers =
+    items.map(item => "{item.value}" + if all_have_points or item.has_point { ".0" } else { "" })
+  var list = copy numbers[0]
+  for at in 1..items.size {
+    list.add((if items[at].starts_line { ",\n" } else { "," }) + numbers[at])
+  }
+
+  breaks = list.count("\n")
+  is_doubtful = not numbers.all(number => number.has('.'))
+    and (0 < breaks < items.size - 1 or (items.size == 2 and breaks == 0))
+  email = email_with_list(list, place, numbers.join("; "))
+  if is_doubtful {
+    expect outcome_of(email) is :unreadable(_)
+  } else {
+    expect summary(email) == "{items.sum(item => Int(item.value))}/{items.size}"
+  }
+}
