@@ -16,10 +16,7 @@
    exactly at the end of a line of text looks whole, and its last mean may lack measurements. If
    they always do, we could refuse such an email. An email that was cut off at any line's end also
    looks whole once more mail is appended.
-6. **Can a measurement have a comma in it?** We assume not. A lone `10,5` or `1,234.5` is read as two
-   measurements, which gives a wrong mean with no warning. The other choice is to refuse a list of
-   two that has no space. For the same doubt, `1.1,1.2,` wrapped before `1.3,1.4` is unreadable.
-7. **What else can be in or below a list?** Numbers below a line such as `ERR: 2` are taken to be
+6. **What else can be in or below a list?** Numbers below a line such as `ERR: 2` are taken to be
    that line's own, so if they were measurements, the mean lacks them, with no warning. The other
    choice is to refuse any email with a line of just numbers outside its list.
 
@@ -52,11 +49,17 @@
   have one kind of separator throughout, and one bad measurement makes the email unreadable.
 - If the next thing after such an ending is a line of just numbers, the email is unreadable, as the
   list may go on. Numbers below prose, or below a line like `History:` or `History: 1 2`, are ignored.
-- A line break in a list counts as a space. So `1,2,` with `3,4` on the next line is unreadable, as
-  it could be two numbers with decimal commas.
+- A list of just two numbers, with a comma and no space between them, is unreadable unless both have
+  a decimal point, as `10,1` or `1,201.5` may be one number. That holds in the text and in the header,
+  even if the other one gives the list plainly.
+- A list with commas and no spaces, whose lines break after a comma, is read whole if every
+  measurement has a decimal point. Space at the ends of its lines doesn't count, so a header's list
+  may be folded.
+- Any other line break in a list counts as a space. So `1,2,` with `3,4` on the next line is
+  unreadable, as it could be two numbers with decimal commas.
 - Text that's sent as `format=flowed` has its wrapped lines joined before it's read.
 - A number has a decimal point and no unit, and may have an exponent up to ±999 and up to 5,000
-  digits. A comma always separates, so `10,5` alone is two measurements.
+  digits. A comma is never part of one, so `1,234,567` is three measurements.
 - An email is unreadable if it gives a field twice in its text or twice in its header, if the two
   disagree, if its sigma isn't above zero, or if its MIME structure or encoding is damaged.
 - Numbers in the header and the text agree if they're equal, as 0.1 and 0.10 are.

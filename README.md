@@ -38,8 +38,9 @@ are ignored.
     Measurements: 10.41, 10.38, 10.44
 
 `Chart` and `Subgroup` are optional. `Sigma` is the sigma of the plotted means. The measurements are
-separated by commas, semicolons or spaces. Each sender has its own chart, or one for each `Chart`
-that it names, and the rules are applied to each chart separately. NOTES.md has the finer points.
+separated by commas, semicolons or spaces. A list such as `10,1` or `1,201.5` may be one number, so
+its email is unreadable. Each sender has its own chart, or one for each `Chart` that it names, and
+the rules are applied to each chart separately. NOTES.md has the finer points.
 
 An alert that was saved twice counts once. It's a copy if an earlier point has the same Message-ID,
 chart, `Subgroup` (or neither has one), center line, sigma and mean, and it's then listed among the

@@ -85,10 +85,7 @@ fn read_alert(
   }
 
   header_fields = email.headers.fields()
-  header = header_fields.map(field => {
-    (field.name, mime.decode_header_text(field.unfolded_value()))
-  })
-
+  header = header_fields.map(field => (field.name, header_text(field)))
   var fields = Fields.of_header(header)
   text = plain_text(email)
   if may_be_cut and stops_short(email, text) { fail EmailError.cut_off }
@@ -103,6 +100,19 @@ fn read_alert(
     subject: email.headers.get_text("subject"),
   }
 }
+
+// Unfolds and decodes a field. A line break after a comma stays, since in a list it isn't the same
+// as a space.
+fn header_text(field: mime.Field) -> Text {
+  var value = List<u8>()
+  for line in field.value.split_inclusive('\n') {
+    value.extend(if line.trim_end().ends_with(",") { line } else { line.trim_end_chars(line_end) })
+  }
+
+  mime.decode_header_text(value)
+}
+
+const line_end = ascii_set("\r\n")
 
 // Returns none if it's missing or blank. It isn't decoded, since that could make two IDs alike.
 fn message_id(header: [mime.Field]) -> List<u8>? {

@@ -44,6 +44,11 @@ test "the header and the text agree if they write the same numbers differently" 
   expect summary(each("X-Sigma: 0.10", "X-Measurements: 10.1,10.25") + "\n\n{body}") == "20.35/2"
 }
 
+test "a header's list is read whole if it's folded between encoded words" {
+  email = "X-Measurements: =?utf-8?Q?10.1,_10.2?=\n =?utf-8?Q?5?=\n\nCenter line: 10\nSigma: 0.1\n"
+  expect summary(email.replace("\n", each("\n", "\r\n"))) == "20.35/2"
+}
+
 test "a damaged email is unreadable, even if its numbers look fine" {
   expect summary("Subject: a\n\n{body[..body.size - 2]}") == EmailError.cut_off.reason()
   expect summary(alternatives).starts_with("the email is malformed: ")

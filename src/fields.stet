@@ -28,6 +28,7 @@ pub type FieldError =
   | repeated(Field)
   | conflicting(Field)
   | not_a_number(Field, Text)
+  | may_be_one_number(Text)
   | interrupted(Text)
   | sigma_not_positive
 
@@ -37,6 +38,7 @@ pub fn FieldError.reason(self) -> Text {
     :repeated(field) => "{field.title} is given more than once"
     :conflicting(field) => "the header and the text disagree about {field.title}"
     :not_a_number(field, text) => "{field.title} has \"{text}\" where a number should be"
+    :may_be_one_number(list) => "Measurements has \"{list}\", which may be one number"
     :interrupted(line) => "Measurements may go on after a gap, at \"{line}\""
     :sigma_not_positive => "Sigma isn't above zero"
   }
@@ -52,7 +54,7 @@ pub fn Fields.of_text(text: Str) -> Fields {
     (name, some(value)) = line.cut(':') else continue
     field = field_named(name) else continue
     if field is :measurements {
-      fields.add(field, "{value} {wrapped_measurements(lines[at + 1..])}")
+      fields.add(field, "{value}\n{wrapped_measurements(lines[at + 1..])}")
     } else {
       fields.add(field, value)
     }
@@ -102,7 +104,7 @@ fn wrapped_measurements(following: [Str]) -> Text {
   next = following[end..].first_where(line => not ends_list(line) or heads_numbers(line))
   if next is some(line) and is_only_numbers(line) { fail FieldError.interrupted(line.trim()) }
 
-  following[..end].join(" ")
+  following[..end].join("\n")
 }
 
 fn ends_list(line: Str) -> Bool {
@@ -119,13 +121,38 @@ const list_separators = ascii_set(" \t\r,;")
 
 fn is_only_numbers(text: Str) -> Bool {
   items = text.split_in(list_separators).filter(item => not item.is_empty())
-  not items.is_empty() and items.all(item => Number.parse(item) is not none)
+  not items.is_empty() and items.all(is_number)
 }
 
 fn Fields.add(edit self, field: Field, value: Str) {
   if @values.has(field) { fail FieldError.repeated(field) }
-  @values[field] = value.words().list().join(" ")
+  @values[field] = if field is :measurements { list_on_one_line(value) } else { on_one_line(value) }
 }
+
+fn on_one_line(value: Str) -> Text { value.words().list().join(" ") }
+
+// A comma with no space after it could be a decimal comma, or set off thousands. It's only sure to
+// separate if the numbers around it have decimal points.
+fn list_on_one_line(value: Str) -> Text {
+  lines = value.trim().split('\n').map(line => line.trim())
+  if lines.size > 1 {
+    unwrapped = lines.join("\n").replace(",\n", ",")
+    if unwrapped.split(',').all(is_number_with_point) { return unwrapped }
+  }
+
+  list = on_one_line(value)
+  if may_be_one_number(list) { fail FieldError.may_be_one_number(list) }
+  list
+}
+
+fn may_be_one_number(list: Str) -> Bool {
+  (left, some(right)) = list.cut(',') else return false
+  is_number(left) and is_number(right) and not (left.has('.') and right.has('.'))
+}
+
+fn is_number(text: Str) -> Bool { Number.parse(text) is not none }
+
+fn is_number_with_point(text: Str) -> Bool { text.has('.') and is_number(text) }
 
 // Returns none if the field is missing or blank.
 pub fn Fields.get(self, field: Field) -> Text? {

@@ -110,6 +110,27 @@ test "a wrapped list is refused if only some of its commas have a space or a lin
   expect total_and_count("10,1,\n10,2") fails FieldError.not_a_number(:measurements, "10,1")
 }
 
+test "space at the ends of a wrapped list's lines doesn't matter" {
+  list = each("\n1.5,2.5,\n3.5", "1.5,2.5, \r\n\t3.5 \r\n", "1.5,\n  2.5,3.5\n\nBye")
+  expect total_and_count(list) == "7.5/3"
+}
+
+test "decimal points don't excuse a wrapped list's other faults" {
+  list = each(
+    "1.5,2.5, 3.5",
+    "1.5,2.5,\n3.5, 4.5",
+    "1.5,2.5,\n3.5\n4.5",
+    "1.5,2.5,\n3.5,",
+    "1.5,2.5,\n3.5,n.a.",
+  )
+  expect total_and_count(list) fails FieldError.not_a_number(:measurements, "1.5,2.5")
+}
+
+test "two numbers that are plainly apart need no decimal points" {
+  expect total_and_count(each("10, 1", "10 ,1", "10,\n1", "10\n,1", "10;1", "10 1")) == "11/2"
+  expect total_and_count("10,ERR") fails FieldError.not_a_number(:measurements, "ERR")
+}
+
 test "no field may be given twice, or differ between the header and the text" {
   field = each(Field.all)
   expect Fields.of_text("{field.title}: 1\n{field.title}: 1") fails FieldError.repeated(_)
