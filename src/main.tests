@@ -409,6 +409,22 @@ test "an email isn't lost in the one before it" with scenarios {
   })
 }
 
+test "an email with no From, Subject or Message-ID isn't lost in the one before it" with scenarios {
+  emails = [
+    line3_alert(101, "10.0"),
+    "From root\nX-Center-Line: 10\nX-Sigma: 0.1\nX-Measurements: 10.4\n\nSee the header.\n\n",
+    "From root\nContent-Type: text/plain\n\nCenter line: 10\nSigma: 0.1\nMeasurements: 10.0\n\n",
+  ]
+  report = """
+    Rule 1: one point beyond 3 sigma, above the center line, on the chart from root
+      message 2: mean 10.4 (center line 10, sigma 0.1)
+
+    3 messages: 3 points on 2 charts, 0 unreadable. 1 signal.
+
+    """
+  expect_findings(emails, report)
+}
+
 type Layout = in_text | in_header | in_multipart | not_an_alert
 
 // How an email is set off from the one before it.
