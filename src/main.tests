@@ -488,6 +488,46 @@ test "each email is in the report under its own number, however the file was put
   })
 }
 
+// Any one of these fields shows that a header follows a separator.
+table Mark     | line: Str {
+  from         | "From: line3@x\n"
+  subject      | "SUBJECT: Alert\n"
+  message_id   | "Message-Id: <a@x>\n"
+  measurements | "X-Measurements: 4\n"
+  content_type | "content-type: text/plain\n"
+}
+
+table Unmarked | line: Str {
+  date         | "Date: today\n"
+  folded       | "Received: by x\n\tfor y\n"
+  status       | "Status: RO\n"
+}
+
+type Marked = List<(Joint, List<Unmarked>, Mark)> where it.size <= 6
+
+test "any one field that marks a header gets its email counted, after any separator" (
+  emails: Marked,
+  has_crlf: Bool,
+) with scenarios {
+  var file = multipart_email("0")
+  for at, (joint, others, mark) in emails {
+    // A multipart is whole without its last line break, and would hide what's appended to it.
+    file.add(multipart_email("0").trim_end() + if joint is :no_line_break { "" } else { "\n\n" })
+    file.add("From {joint.rest_of_line}\n{others.map(other => other.line).join("")}{mark.line}\n")
+    file.add("Subgroup: S{at}\nCenter line: 0\nSigma: 1\nMeasurements: 4\n\n")
+  }
+
+  with_tool(() => {
+    output =
+      run_command("-", input: file.replace("\n", if has_crlf { "\r\n" } else { "\n" })).stdout
+    for at in 0..emails.size {
+      expect output.contains("message {3 + 2 * at}, subgroup S{at}: ")
+    }
+
+    expect output.contains(" 0 unreadable.")
+  })
+}
+
 test "a file that's cut off doesn't give a false point" with scenarios {
   expected = """
     Unreadable emails
