@@ -67,8 +67,8 @@
   So is a last email whose decoded text does, unless a blank line or Base64's padding closes it.
 - A message starts at a `From ` line whose rest has a time and a year, is just an address, is empty
   or starts with a dash. After the first, any other such as `From root` starts one if the file ends
-  in it, or if a header with From, Subject or Message-ID follows. So does a separator with the usual
-  date that was appended to an unfinished line.
+  in it, or if a header with From, Subject, Message-ID, X-Measurements or Content-Type follows. So
+  does a separator with the usual date that was appended to an unfinished line.
 - A header field that isn't encoded is read as UTF-8 or Windows-1252, whatever the text's charset.
 - HTML and attachments aren't read.
 - A mean is rounded only for printing, and never onto a boundary that it's beyond.

@@ -47,6 +47,15 @@ chart, `Subgroup` (or neither has one), center line, sigma and mean, and it's th
 unreadable emails as `a copy of message N`. An alert with no Message-ID, or a blank one, is never a
 copy.
 
+## Limits
+
+These can give a wrong answer with no warning.
+
+- **Unusual separators.** A line such as `From root`, or a separator that was appended to an
+  unfinished line, starts a message only if the header below it has `From`, `Subject`, `Message-ID`,
+  `X-Measurements` or `Content-Type`. An email with none of those is taken for part of the one before
+  it, and isn't counted.
+
 ## What's proved
 
 The proofs start from the numbers and the chart that were read from each email.

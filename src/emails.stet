@@ -63,12 +63,18 @@ fn separator_start(line: [u8]) -> Int? {
 
 const quote_marks = ascii_set("> \t")
 
+// A bare Measurements isn't among these, since an alert's text may have it right below prose.
 fn identifies_email(line: [u8]) -> Bool {
-  ["from:", "subject:", "message-id:"].any(name => line.starts_with_no_case_ascii(name))
+  ["from:", "subject:", "message-id:", "x-measurements:", "content-type:"].any(
+    name => line.starts_with_no_case_ascii(name)
+  )
 }
 
 fn is_header_line(line: [u8]) -> Bool {
   if line.starts_with(" ") or line.starts_with("\t") { return true }
+
+  // A multipart's boundary may have a colon, and the Content-Type below it is only a part's.
+  if line.starts_with("--") { return false }
   line.cut(':') is (name, some(_)) and not name.has(' ')
 }
 

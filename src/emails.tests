@@ -4,7 +4,8 @@ fn split_text(text: Str) -> List<Text> {
 }
 
 test "an email that was hidden gets its own lines and its separator's sender" {
-  header = "Received: by x\n\tfor y\n" + each("From: b@x", "SUBJECT: b", "Message-ID: <1@x>")
+  header = "Received: by x\n\tfor y\n"
+    + each("From: b@x", "SUBJECT: b", "Message-ID: <1@x>", "x-measurements: 1", "Content-Type: a/b")
   expect split_text("Hi\nFrom root\n{header}\n") == ["a@x|Hi\n", "root|{header}\n"]
   expect split_text("HiFrom b@x Thu Jan  7 06:00:00 2027\n{header}\n")
     == ["a@x|Hi", "b@x|{header}\n"]
@@ -16,6 +17,9 @@ test "other lines that have From in them don't start an email" {
     "Subject: From line 3\nFrom: b@x\n",
     "From line 3\n\nSubject: b\n",
     "From line 3\nCenter line: 1\nSubject: b\n",
+    "From line 3\nSigma: 1\nMeasurements: 1\n",
+    "From line 3\n--b\nContent-Type: text/html\n",
+    "From line 3\n--part:1\nContent-Type: text/html\n",
   )
   expect split_text(text) == ["a@x|{text}"]
 }
