@@ -1,24 +1,7 @@
 # Notes
 
 ## Open questions
-1. **What does an alert look like?** The spec gives no sample. We read `Name: value` lines from the
-   text or the header. Check that against a real controller's email.
-2. **Do several controllers share one run?** We assume not. Each sender has its own chart, since
-   mixing lines would both invent runs and hide real ones. But only the address and `Chart` tell
-   them apart. `Line 3 <alerts@x>` and `Line 4 <alerts@x>` share a chart, which can invent a run,
-   and an alert that a colleague forwarded is on the colleague's chart, which can hide one.
-3. **Is sigma that of the means?** We assume so, because the spec calls it the chart's. It isn't
-   divided by the square root of the subgroup's size.
-4. **May a point be in signals of different rules?** The spec's first line could forbid it, but its
-   last paragraph only forbids two signals of the same rule. We follow the last paragraph, so a
-   point beyond three sigma can also be one of rule 2's two points.
-5. **Do saved files always end with a blank line?** We don't assume so. So a file that's cut off
-   exactly at the end of a line of text looks whole, and its last mean may lack measurements. If
-   they always do, we could refuse such an email. An email that was cut off at any line's end also
-   looks whole once more mail is appended.
-6. **What else can be in or below a list?** Numbers below a line such as `ERR: 2` are taken to be
-   that line's own, so if they were measurements, the mean lacks them, with no warning. The other
-   choice is to refuse any email with a line of just numbers outside its list.
+None.
 
 ## Rules that must always hold
 1. Every signal is real: the subgroups that it names do break its rule.
@@ -32,6 +15,12 @@
    the messages' numbers.
 
 ## Other rules
+- An alert is `Name: value` lines, in the text or the header.
+- Sigma is that of the means. It isn't divided by the square root of the subgroup's size.
+- A chart is a sender's address and a `Chart` name. So controllers that share an address must name
+  their charts, and a forwarded alert is the forwarder's.
+- A point may be in signals of different rules, so one beyond three sigma can also be one of rule
+  2's two points.
 - Messages are numbered from 1 in the order of the file. Their dates are ignored.
 - A signal fires as soon as it has enough points, even at the start of a chart, and names only those
   that are beyond its boundary. So 16 in a row are two signals of rule 4, and 15 are one.
@@ -48,7 +37,8 @@
 - Measurements go on over lines until a blank line, a `--` line or another `Name: value` line. They
   have one kind of separator throughout, and one bad measurement makes the email unreadable.
 - If the next thing after such an ending is a line of just numbers, the email is unreadable, as the
-  list may go on. Numbers below prose, or below a line like `History:` or `History: 1 2`, are ignored.
+  list may go on. Numbers below prose are ignored. So are those below a line such as `History:` or
+  `ERR: 2`, which are that line's own.
 - A list of just two numbers, with a comma and no space between them, is unreadable unless both have
   a decimal point, as `10,1` or `1,201.5` may be one number. That holds in the text and in the header,
   even if the other one gives the list plainly.
@@ -65,6 +55,8 @@
 - Numbers in the header and the text agree if they're equal, as 0.1 and 0.10 are.
 - An email that ends in the middle of a line is unreadable, unless it's a complete multipart.
   So is a last email whose decoded text does, unless a blank line or Base64's padding closes it.
+- A file that's cut exactly at the end of a line of text is taken as whole. So is an email that was
+  cut off at any line's end, once more mail is appended, even if that's only a copy.
 - A message starts at a `From ` line whose rest has a time and a year, is just an address, is empty
   or starts with a dash. After the first, any other such as `From root` starts one if the file ends
   in it, or if a header with From, Subject, Message-ID, X-Measurements or Content-Type follows. So

@@ -51,6 +51,15 @@ copy.
 
 These can give a wrong answer with no warning.
 
+- **Shared addresses.** `Line 3 <alerts@x>` and `Line 4 <alerts@x>` are one sender. Unless each names
+  its `Chart`, their points are on one chart, which can invent a run or hide one.
+- **Forwarded alerts.** An alert that a colleague forwarded is on the colleague's chart, so it's
+  missing from its controller's runs.
+- **Cut files.** A file that's cut exactly at the end of a line of text is taken as whole, so its
+  last mean may lack measurements. An email that was cut off at any line's end also looks whole once
+  more mail is appended, even if that's only a copy.
+- **Numbers below a line such as `ERR: 2`** are taken to be that line's own. If they were
+  measurements, the mean lacks them.
 - **Unusual separators.** A line such as `From root`, or a separator that was appended to an
   unfinished line, starts a message only if the header below it has `From`, `Subject`, `Message-ID`,
   `X-Measurements` or `Content-Type`. An email with none of those is taken for part of the one before
