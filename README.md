@@ -81,9 +81,9 @@ The proofs start from the numbers and the chart that were read from each email.
   - The signals are in the order of their last points, and then by rule.
 - Every message that was found in the file is recorded exactly once, as a point or as unreadable, and
   the points stay in their order. Finding the messages is only tested.
-- No point is a copy of another. An alert that's a copy of a point is recorded as a copy of that
-  message, and leaves the points as they were. Any other readable alert is a point. Telling whether
-  two alerts are the same is only tested.
+- No point is a copy of another. An alert that's a copy of a point is recorded as unreadable, and
+  leaves the points as they were. Any other readable alert is a point. Telling whether two alerts
+  are the same is only tested, and so is the reason that a copy is listed with.
 - The report has a heading for each signal that it's given, a line below that for each of its points,
   and a line for each unreadable email. Unless writing fails, all of its lines are printed.
 
