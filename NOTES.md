@@ -9,10 +9,15 @@ None.
    been counted in a signal of that rule.
 3. No point is counted in two signals of the same rule.
 4. A mean that's exactly on a zone boundary counts in the inner zone.
-5. Signals name points in the order of the messages in the file.
+5. Signals name points in the order of their shifts, and then of the messages in the file.
 6. Every message is either used as a point or reported as unreadable.
 7. Adding a copy of an alert anywhere after it never adds, removes or changes a signal, apart from
    the messages' numbers.
+8. Shift by shift, with a history, I get exactly the signals that all the shifts' points would give
+   in one file, each in the shift of its last point.
+9. Running the same file again never changes the history, or any later report.
+10. If a run fails or is killed, the history is as it was or has the whole shift. I see `Recorded`
+    only once it has.
 
 ## Other rules
 - An alert is `Name: value` lines, in the text or the header.
@@ -30,7 +35,8 @@ None.
 - An unreadable email isn't a point, so it neither joins a run nor breaks it.
 - To find a copy, numbers are compared by their exact values, and Message-IDs byte for byte, apart
   from space around them. If an email has several Message-IDs, the first counts.
-- Only a point can have copies, so a whole alert that follows a damaged save of itself is a point.
+- Only a point can have copies, so a whole alert that follows a damaged save of itself is a point,
+  in the same shift or a later one. It joins its chart where it was saved whole.
 - An alert that's marked as deleted still counts, since its subgroup was really sampled.
 - The sender is the From address, in any case, or the mbox separator's if there's no From.
 - Case, spaces, hyphens and underscores don't matter in a field's name, and "Centre line" works too.
@@ -64,3 +70,15 @@ None.
 - A header field that isn't encoded is read as UTF-8 or Windows-1252, whatever the text's charset.
 - HTML and attachments aren't read.
 - A mean is rounded only for printing, and never onto a boundary that it's beyond.
+- With `--history`, each run's mbox is recorded as the next shift, even if it has no points. A chart's
+  runs go on from its recorded points, however many shifts it was silent for.
+- A report has only the signals whose last point is in its shift. Its summary and exit code count
+  only those, and its own mbox's messages.
+- An earlier shift's point is named with its shift, in a signal and in a copy's reason.
+- An mbox with the same bytes as a recorded one gets the report and exit code that it got then, and
+  isn't recorded again. That goes for a second empty mbox too.
+- A preview writes nothing, so it doesn't find out whether the history could be written.
+- A history that isn't whole and undamaged is refused, and left as it is. So is an empty file.
+- Of two runs that record in one history, the second waits for the first. A preview never waits.
+- The shift is recorded before its report is printed, so a report that was lost can be had by
+  running the same file again.
