@@ -54,6 +54,20 @@ pub fn signals(messages: [Message]) -> List<Summary> {
   found
 }
 
+pub type Cuts = List<u8> where it.size <= 4
+
+// Divides messages into shifts, which may be empty, and returns the number of each one's last.
+pub fn shift_ends(count: Int, cuts: [u8]) -> List<Int> {
+  cuts.map(cut => Int(cut) % (count + 1)).sorted() + [count]
+}
+
+fn shift_of(number: Int, ends: [Int]) -> Int { 1 + ends.count(end => end < number) }
+
+// The signals of all the messages in one file, whose last point is in this shift.
+pub fn signals_in_shift(messages: [Message], ends: [Int], shift: Int) -> List<Summary> {
+  signals(messages).filter(((_, _, numbers)) => shift_of(numbers[numbers.size - 1], ends) == shift)
+}
+
 // Each message has limits of its own, so a point that's shown or judged with another's is noticed.
 fn center_line(number: Int) -> Int { 10 * number - 50 }
 

@@ -8,7 +8,7 @@ pub fn lines(shift: Shift, signals: [Signal]) -> List<Text> {
   claim every at, signal in signals { shows(result, line_count(signals[..at]), heading(signal)) }
   claim every at, signal in signals {
     every row, point in signal.points {
-      shows(result, line_count(signals[..at]) + 1 + row, point_line(point))
+      shows(result, line_count(signals[..at]) + 1 + row, point_line(point, shift.number))
     }
   }
 
@@ -26,12 +26,12 @@ pub fn lines(shift: Shift, signals: [Signal]) -> List<Text> {
 
     invariant every done in 0..at {
       every row, point in signals[done].points {
-        has_at(report, line_count(signals[..done]) + 1 + row, point_line(point))
+        has_at(report, line_count(signals[..done]) + 1 + row, point_line(point, shift.number))
       }
     }
 
     report.push(heading(signal))
-    report.append(signal.points.map(point_line))
+    report.append(signal.points.map(point => point_line(point, shift.number)))
     report.push("")
   }
 
@@ -68,11 +68,12 @@ fn chart_title(chart: Chart) -> Text {
   if chart.name is some(name) { "{name} from {sender}" } else { "the chart from {sender}" }
 }
 
-fn point_line(point: Point) -> Text {
+fn point_line(point: Point, current_shift: Size) -> Text {
   subgroup = point.alert.subgroup
   label = point.alert.label.map(name => ", subgroup {name}") else ""
   limits = "center line {subgroup.center_line.text()}, sigma {subgroup.sigma.text()}"
-  "  message {point.message}{label}: mean {subgroup.rounded_mean().text()} ({limits})"
+  place = point.place.name(current_shift)
+  "  {place}{label}: mean {subgroup.rounded_mean().text()} ({limits})"
 }
 
 fn skipped_line(skipped: Skipped) -> Text {
@@ -82,8 +83,9 @@ fn skipped_line(skipped: Skipped) -> Text {
 
 fn summary(shift: Shift, signal_count: Size) -> Text {
   messages = shift.message_count().with_noun("message", "messages")
-  points = shift.points.size.with_noun("point", "points")
-  charts = Set.of(shift.points.map(point => point.alert.chart)).size.with_noun("chart", "charts")
+  own = shift.own_points()
+  points = own.size.with_noun("point", "points")
+  charts = Set.of(own.map(point => point.alert.chart)).size.with_noun("chart", "charts")
   signals = signal_count.with_noun("signal", "signals")
   "{messages}: {points} on {charts}, {shift.skipped.size.with_commas()} unreadable. {signals}."
 }

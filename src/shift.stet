@@ -1,27 +1,48 @@
-// A shift's messages, numbered from 1 in the order of the file, and the signals among them.
+// A shift's messages, numbered from 1 in the order of the file, and the signals among them and the
+// points of the shifts before it.
 part proofs/shift
 
 import ./alert { Alert, Chart, Identity, Outcome, Unreadable }
 import ./run_rules { Rule }
 import ./zones { Side, Sigmas, Zone }
 
-pub data Point { message: Size, alert: Alert }
+pub data Place { shift: Size, message: Size }
+pub Place is Ordered
+
+// How the report of `current_shift` names this message.
+pub fn Place.name(self, current_shift: Size) -> Text {
+  if @shift == current_shift { "message {@message}" } else { "shift {@shift}, message {@message}" }
+}
+
+pub data Point { place: Place, alert: Alert }
 pub data Skipped { message: Size, email: Unreadable }
 pub data Signal { rule: Rule, side: Side, points: List<Point> } where points.size > 0
 
-// `originals` has the message of each point that could be copied.
+fn Signal.end(self) -> Place { @points[@points.size - 1].place }
+
+// The first `carried` of the points are those of earlier shifts. `originals` has the place of each
+// point that could be copied.
 pub type Shift {
+  pub readonly number: Size,
   pub readonly points: List<Point> = [],
+  pub readonly carried: Size = 0,
   pub readonly skipped: List<Skipped> = [],
-  originals: Map<Identity, Size> = Map(),
+  originals: Map<Identity, Place> = Map(),
 }
-  // Every message is a point or is skipped as unreadable, and only once.
-  claim every number: Int {
-    @points.count(point => point.message == number) + @skipped.count(skip => skip.message == number)
-      == if 1 <= number <= @points.size + @skipped.size { 1 } else { 0 }
+  claim @carried <= @points.size
+  claim every at, point in @points {
+    if at < @carried { point.place.shift < @number } else { point.place.shift == @number }
   }
-  // The points are in the order of their messages.
-  claim every point in @points { point.message <= @points.size + @skipped.size }
+  // Every message is a point or is skipped as unreadable, and only once.
+  claim every message: Int {
+    @points.count(point => point.place.shift == @number and point.place.message == message)
+        + @skipped.count(skip => skip.message == message)
+      == if 1 <= message <= @points.size - @carried + @skipped.size { 1 } else { 0 }
+  }
+  // The points are in the order of their shifts, and then of their messages.
+  claim every point in @points {
+    point.place.shift < @number or point.place.message <= @points.size - @carried + @skipped.size
+  }
   claim is_in_file_order(@points)
   // No point is a copy of another.
   claim every later in 0..@points.size {
@@ -29,17 +50,33 @@ pub type Shift {
   }
   // `originals` has every point that has an identity, and nothing else.
   claim every point in @points {
-    if point.alert.identity() is some(identity) { @originals.get(identity) == point.message }
+    if point.alert.identity() is some(identity) { @originals.get(identity) == point.place }
   }
-  claim every identity, message in @originals {
-    any point in @points {
-      point.message == message and point.alert.identity() == identity
+  claim every identity, place in @originals {
+    any point in @points { point.place == place and point.alert.identity() == identity }
+  }
+
+pub fn Shift.new() -> Shift { Shift { number: 1 } }
+
+// Starts a shift that carries on from these points. Returns none if earlier shifts can't have left
+// them.
+pub fn Shift.after(take earlier: List<Point>, number: Size) -> Shift? {
+  var originals = Map<Identity, Place>()
+  for at, point in earlier {
+    if point.place.shift >= number { return none }
+    if at > 0 and earlier[at - 1].place >= point.place { return none }
+    if point.alert.identity() is some(identity) {
+      if originals.has(identity) { return none }
+      originals[identity] = point.place
     }
   }
 
-pub fn Shift.new() -> Shift { Shift {} }
+  Shift { number, carried: earlier.size, points: earlier, originals }
+}
 
-pub fn Shift.message_count(self) -> Size { @points.size + @skipped.size }
+pub fn Shift.own_points(self) -> [Point] { @points[@carried..] }
+
+pub fn Shift.message_count(self) -> Size { @points.size - @carried + @skipped.size }
 
 // Records what came of the file's next message.
 pub fn Shift.add(edit self, take outcome: Outcome) {
@@ -47,7 +84,8 @@ pub fn Shift.add(edit self, take outcome: Outcome) {
   claim match old outcome {
     :point(alert) => if (old @points).any(point => is_copy(alert, point.alert)) {
       any point in @points {
-        is_copy(alert, point.alert) and @adds_skipped(old self, copy_notice(alert, point.message))
+        is_copy(alert, point.alert)
+          and @adds_skipped(old self, copy_notice(alert, point.place, @number))
       }
     } else {
       @adds_point(old self, alert)
@@ -56,25 +94,26 @@ pub fn Shift.add(edit self, take outcome: Outcome) {
   }
 
   message = @message_count() + 1
+  place = Place { shift: @number, message }
   match take outcome {
     :point(alert) => {
       if alert.identity() is some(identity) {
         if @originals.get(identity) is some(original) {
-          @skipped.push(Skipped { message, email: copy_notice(alert, original) })
+          @skipped.push(Skipped { message, email: copy_notice(alert, original, @number) })
           return
         }
 
-        @originals[identity] = message
+        @originals[identity] = place
       }
 
-      @points.push(Point { message, alert })
+      @points.push(Point { place, alert })
     }
     :unreadable(email) => @skipped.push(Skipped { message, email })
   }
 }
 
-fn copy_notice(alert: Alert, original: Size) -> Unreadable {
-  Unreadable { subject: alert.subject, reason: "a copy of message {original}" }
+fn copy_notice(alert: Alert, original: Place, current_shift: Size) -> Unreadable {
+  Unreadable { subject: alert.subject, reason: "a copy of {original.name(current_shift)}" }
 }
 
 spec fn is_copy(alert: Alert, earlier: Alert) -> Bool {
@@ -95,8 +134,16 @@ spec fn Shift.adds_skipped(self, before: Shift, email: Unreadable) -> Bool {
     and @points == before.points
 }
 
-// Returns the signals of every chart, in the order in which they were completed, and then by rule.
+// Returns the signals whose last point is in this shift.
 pub fn Shift.signals(self) -> List<Signal> {
+  var signals = @all_signals()
+  signals.retain(signal => signal.end().shift == @number)
+  signals
+}
+
+// Returns the signals of every chart, in the order in which they were completed, and then by rule.
+// Those of earlier shifts are found again, since they say which points are used up.
+fn Shift.all_signals(self) -> List<Signal> {
   // Every signal is real, and names its points in the order of the file.
   claim are_real(result, @points)
 
@@ -126,7 +173,7 @@ pub fn Shift.signals(self) -> List<Signal> {
     signals.append(found)
   }
 
-  signals.sort_by(signal => (signal.points[signal.points.size - 1].message, signal.rule.number))
+  signals.sort_by(signal => (signal.end(), signal.rule.number))
   signals
 }
 
@@ -196,7 +243,7 @@ spec fn is_cluster(plotted: [Point], points: [Point], count: Int, out_of: Int) -
 
 // How many points came before this one on its own chart.
 spec fn position(plotted: [Point], point: Point) -> Int {
-  plotted.count(other => other.alert.chart == point.alert.chart and other.message < point.message)
+  plotted.count(other => other.alert.chart == point.alert.chart and other.place < point.place)
 }
 
 spec fn are_past(points: [Point], side: Side, sigmas: Sigmas) -> Bool {
@@ -210,7 +257,7 @@ spec fn is_one_chart(points: [Point]) -> Bool {
 
 spec fn is_in_file_order(points: [Point]) -> Bool {
   every later in 0..points.size {
-    every earlier in 0..later { points[earlier].message < points[later].message }
+    every earlier in 0..later { points[earlier].place < points[later].place }
   }
 }
 
@@ -226,7 +273,7 @@ spec fn share_no_point(signals: [Signal]) -> Bool {
 
 spec fn are_apart(a: Signal, b: Signal) -> Bool {
   a.rule != b.rule or every x in a.points {
-    every y in b.points { x.message != y.message }
+    every y in b.points { x.place != y.place }
   }
 }
 
@@ -237,12 +284,12 @@ spec fn covers(signals: [Signal], plotted: [Point], run: Signal) -> Bool {
     signal.rule == run.rule
       and signal.side == run.side
       and signal.points.has(run.points[0])
-      and signal.points[signal.points.size - 1].message <= run.points[run.points.size - 1].message
+      and signal.points[signal.points.size - 1].place <= run.points[run.points.size - 1].place
   }
 }
 
 spec fn are_in_order(a: Signal, b: Signal) -> Bool {
-  a_end = a.points[a.points.size - 1].message
-  b_end = b.points[b.points.size - 1].message
+  a_end = a.points[a.points.size - 1].place
+  b_end = b.points[b.points.size - 1].place
   a_end < b_end or (a_end == b_end and Int(a.rule) <= Int(b.rule))
 }
