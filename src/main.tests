@@ -1,6 +1,8 @@
 // These tests run the real main on a simulated machine.
 import codec
+import extra/mbox
 import server/scenarios { CommandResult, run_command }
+import ./alert
 import ./model
 
 const example: [u8] = embed "../examples/shift.mbox"

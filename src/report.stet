@@ -3,7 +3,16 @@ import printf
 import ./alert { Chart }
 import ./shift { Point, Shift, Signal, Skipped }
 
-pub fn lines(shift: Shift, signals: [Signal]) -> List<Text> {
+// A finding is a signal or an unreadable email.
+pub data Report { lines: List<Text>, has_findings: Bool }
+
+pub fn Report.of(shift: Shift) -> Report {
+  signals = shift.signals()
+  has_findings = not (signals.is_empty() and shift.skipped.is_empty())
+  Report { lines: lines(shift, signals), has_findings }
+}
+
+fn lines(shift: Shift, signals: [Signal]) -> List<Text> {
   // Each signal has its heading, and right below that a line for each of its points.
   claim every at, signal in signals { shows(result, line_count(signals[..at]), heading(signal)) }
   claim every at, signal in signals {
