@@ -63,6 +63,11 @@ pub fn shift_ends(count: Int, cuts: [u8]) -> List<Int> {
 
 fn shift_of(number: Int, ends: [Int]) -> Int { 1 + ends.count(end => end < number) }
 
+// How many messages came before this shift.
+fn start_of(shift: Int, ends: [Int]) -> Int {
+  if shift == 1 { 0 } else { ends[shift - 2] }
+}
+
 // The signals of all the messages in one file, whose last point is in this shift.
 pub fn signals_in_shift(messages: [Message], ends: [Int], shift: Int) -> List<Summary> {
   signals(messages).filter(((_, _, numbers)) => shift_of(numbers[numbers.size - 1], ends) == shift)
@@ -102,26 +107,42 @@ pub fn emails(messages: [Message]) -> List<Text> {
   saved
 }
 
+// Returns each shift's mbox. One with no messages has as many blank lines as there were shifts
+// before it, so that it isn't taken for one of those.
+pub fn mboxes(messages: [Message], ends: [Int]) -> List<Text> {
+  saved = emails(messages)
+  List.filled_by(ends.size, at => {
+    file = saved[start_of(at + 1, ends)..ends[at]].join("")
+    if file.is_empty() { "\n".repeat(at) } else { file }
+  })
+}
+
 // Returns all that the program should print for these messages.
-pub fn report(messages: [Message]) -> Text {
-  found = signals(messages)
+pub fn report(messages: [Message]) -> Text { shift_report(messages, [messages.size], 1) }
+
+// The same for one of several shifts, as far as the summary.
+pub fn shift_report(messages: [Message], ends: [Int], shift: Int) -> Text {
+  found = signals_in_shift(messages, ends, shift)
+  start = start_of(shift, ends)
+  own = messages[start..ends[shift - 1]]
   var text = "", sources = List<Source>(), unreadable = List<Text>()
-  for signal in found { text.add(signal_text(messages, signal)) }
-  for at, message in messages {
+  for signal in found { text.add(signal_text(messages, signal, ends, shift)) }
+  for at, message in own {
     match message {
       :mean(source, _) => sources.push(source)
-      :junk =>
-        unreadable.push("  message {at + 1}, \"Email {at + 1}\": no value for Measurements\n")
+      :junk => unreadable.push(
+        "  message {at + 1}, \"Email {start + at + 1}\": no value for Measurements\n"
+      )
     }
   }
 
   if not unreadable.is_empty() { text.add("Unreadable emails\n{unreadable.join("")}\n") }
-  text.add("{counted(messages.size, "message")}: {counted(sources.size, "point")} ")
+  text.add("{counted(own.size, "message")}: {counted(sources.size, "point")} ")
   text.add("on {counted(Set.of(sources).size, "chart")}, {unreadable.size} unreadable. ")
   text + "{counted(found.size, "signal")}.\n"
 }
 
-fn signal_text(messages: [Message], signal: Summary) -> Text {
+fn signal_text(messages: [Message], signal: Summary, ends: [Int], shift: Int) -> Text {
   (rule, side, numbers) = signal
   titles = [
     "one point beyond 3 sigma",
@@ -134,7 +155,10 @@ fn signal_text(messages: [Message], signal: Summary) -> Text {
   for number in numbers {
     :mean(source, halves) = messages[number - 1] else panic("a signal names only points")
     chart = "{source.chart_name else "the chart"} from {source.sender}"
-    points.add("  message {number}, subgroup S{number}: mean {mean(number, halves)} ")
+    its_shift = shift_of(number, ends)
+    points.add(if its_shift < shift { "  shift {its_shift}, " } else { "  " })
+    points.add("message {number - start_of(its_shift, ends)}, ")
+    points.add("subgroup S{number}: mean {mean(number, halves)} ")
     points.add("(center line {center_line(number)}, sigma {2 * half_sigma(number)})\n")
   }
 

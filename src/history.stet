@@ -1,0 +1,37 @@
+// The shifts that were run with one history file.
+import sha256
+import ./mailbox
+import ./report { Report }
+import ./shift { Point, Shift }
+
+// The report is kept, and not made again, so that it's the same even if a later version of the
+// program would read the mbox differently.
+pub data Record { mbox_digest: [u8; 32], points: List<Point>, report: Report }
+
+// Shift 1 is first.
+pub type History { pub readonly shifts: List<Record> = [] }
+
+pub table Refusal | reason: Str {
+  damaged         | "it's damaged or cut short"
+}
+
+pub data Run { shift: Size, report: Report, is_new: Bool }
+
+pub fn History.new() -> History { History {} }
+
+// Adds the mbox as the next shift, unless it's that of a recorded one.
+pub fn History.run(edit self, mbox: [u8]) -> Run {
+  mbox_digest = sha256.sha256(mbox)
+  if @shifts.find_where(record => record.mbox_digest == mbox_digest) is some(at) {
+    return Run { shift: at + 1, report: @shifts[at].report, is_new: false }
+  }
+
+  earlier = @shifts.flat_map(record => record.points)
+  var shift = Shift.after(earlier, @shifts.size + 1) else fail Refusal.damaged
+  var unread: List<u8>? = copy mbox
+  mailbox.read_into(edit shift, () => unread.take())
+
+  report = Report.of(shift)
+  @shifts.push(Record { mbox_digest, points: shift.own_points(), report })
+  Run { shift: shift.number, report, is_new: true }
+}

@@ -1,0 +1,98 @@
+import extra/mbox
+import ./model
+
+fn alert(id: Str, measurements: Str) -> Text {
+  "From a@x\nMessage-ID: <{id}@x>\n\nCenter line: 0\nSigma: 1\nMeasurements: {measurements}\n\n"
+}
+
+fn printed(run: Run) -> Text { run.report.lines.join("\n") + "\n" }
+
+type Stretches = List<model.Stretch> where it.size <= 8
+
+test "each shift's report matches a plain model's" (stretches: Stretches, cuts: model.Cuts) {
+  messages = model.messages_of(stretches)
+  ends = model.shift_ends(messages.size, cuts)
+  var history = History.new()
+  for at, file in model.mboxes(messages, ends) {
+    run = history.run(file)
+    expect printed(run) == model.shift_report(messages, ends, at + 1)
+    expect run.shift == at + 1 and run.is_new
+  }
+}
+
+test "an mbox that's run again gets its report, and changes nothing" (
+  stretches: Stretches,
+  cuts: model.Cuts,
+) {
+  messages = model.messages_of(stretches)
+  files = model.mboxes(messages, model.shift_ends(messages.size, cuts))
+  var history = History.new(), runs = List<Run>()
+  for file in files {
+    runs.push(history.run(file))
+    before = copy history
+    for at, first in runs {
+      expect history.run(files[at]) == Run { ..first, is_new: false }
+    }
+
+    expect history == before
+  }
+}
+
+test "an mbox that differs by one byte is a new shift, in which every alert is a copy" {
+  var history = History.new()
+  _ = history.run(alert("a", "2.5"))
+  run = history.run(alert("a", "2.5") + "\n")
+  expect run.shift == 2 and run.report.lines[1] == "  message 1: a copy of shift 1, message 1"
+}
+
+test "a copy names the first save, in whichever shift that was" {
+  var history = History.new()
+  _ = history.run(alert("a", "0") + alert("b", "2.5"))
+  _ = history.run("")
+  expected = """
+    Unreadable emails
+      message 1: a copy of shift 1, message 2
+      message 3: a copy of message 2
+      message 4: a copy of shift 1, message 2
+
+    4 messages: 1 point on 1 chart, 3 unreadable. 0 signals.
+
+    """
+  file = alert("b", "2.50") + alert("c", "0") + alert("c", "0") + alert("b", "2 3")
+  expect printed(history.run(file)) == expected
+}
+
+// The lines of the reports' signals, with each point known only by its subgroup.
+fn unnumbered_signals(files: [Text]) -> List<Text> {
+  var history = History.new()
+  files.flat_map(file => history.run(file).report.lines).filter_map(line => {
+    if line.starts_with("Rule ") {
+      line
+    } else {
+      line.cut_text(", subgroup ").1.map(rest => copy rest)
+    }
+  })
+}
+
+test "however far the saves overlap, the signals are those of one file" (
+  stretches: Stretches,
+  cuts: model.Cuts,
+  overlap: u8,
+) {
+  emails = model.emails(model.messages_of(stretches))
+  var files = List<Text>(), start = 0
+  for at, end in model.shift_ends(emails.size, cuts) {
+    files.push(
+      emails[max(start - overlap, 0)..end].join("") + "From a@x\n\nShift {at + 1} is over.\n\n"
+    )
+    start = end
+  }
+
+  expect unnumbered_signals(files) == unnumbered_signals([emails.join("")])
+}
+
+test "an mbox that can't be read adds no shift" {
+  var history = History.new()
+  expect history.run("Sigma: 1\n") fails mbox.FormatError(_)
+  expect history == History.new()
+}
