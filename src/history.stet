@@ -1,4 +1,5 @@
 // The shifts that were run with one history file.
+import bytes { Bytes }
 import sha256
 import ./mailbox
 import ./report { Report }
@@ -10,8 +11,11 @@ pub data Record { mbox_digest: [u8; 32], points: List<Point>, report: Report }
 
 // Shift 1 is first.
 pub type History { pub readonly shifts: List<Record> = [] }
+History is Bytes { is_saved = true }
 
 pub table Refusal | reason: Str {
+  empty           | "it's empty"
+  not_a_history   | "it's some other kind of file"
   damaged         | "it's damaged or cut short"
 }
 
@@ -34,4 +38,24 @@ pub fn History.run(edit self, mbox: [u8]) -> Run {
   report = Report.of(shift)
   @shifts.push(Record { mbox_digest, points: shift.own_points(), report })
   Run { shift: shift.number, report, is_new: true }
+}
+
+// A history file has this line, then the shifts, and then the SHA-256 of all that.
+const first_line = "runrules history\n"
+const checksum_size = 32
+
+pub fn History.encode(self) -> List<u8> {
+  var file = copy first_line.bytes
+  bytes.encode_to(self, edit file)
+  file.extend(sha256.sha256(file))
+  file
+}
+
+pub fn History.decode(file: [u8]) -> History {
+  if file.is_empty() { fail Refusal.empty }
+  if not file.starts_with(first_line) { fail Refusal.not_a_history }
+
+  end = file.size - checksum_size
+  if end < first_line.size or file[end..] != sha256.sha256(file[..end]) { fail Refusal.damaged }
+  bytes.try_decode<History>(file[first_line.size..end]) else fail Refusal.damaged
 }

@@ -96,3 +96,47 @@ test "an mbox that can't be read adds no shift" {
   expect history.run("Sigma: 1\n") fails mbox.FormatError(_)
   expect history == History.new()
 }
+
+test "a history reads back as it was" (stretches: Stretches, cuts: model.Cuts) {
+  messages = model.messages_of(stretches)
+  var history = History.new()
+  for file in model.mboxes(messages, model.shift_ends(messages.size, cuts)) {
+    _ = history.run(file)
+    expect History.decode(history.encode()) == history
+  }
+}
+
+test "a total that has more digits than an alert may give reads back" {
+  var history = History.new()
+  _ = history.run(alert("a", "-{"9".repeat(5000)}e999 0.{"1".repeat(4999)}e-999"))
+  expect history.shifts[0].points.size == 1
+  expect History.decode(history.encode()) == history
+}
+
+fn two_shifts() -> List<u8> {
+  var history = History.new()
+  for id in ["a", "b"] { _ = history.run(alert(id, "2.5")) }
+  history.encode()
+}
+
+test "a history that's cut short anywhere, or added to, is refused" {
+  file = two_shifts()
+  for size in 0..file.size { expect History.decode(file[..size]) fails Refusal(_) }
+  expect History.decode(concat([file, "\n"])) fails :damaged
+  expect History.decode(file + file) fails :damaged
+}
+
+test "a history with any byte changed is refused" {
+  var file = two_shifts()
+  flip: u8 = each(0x01, 0x20, 0x80, 0xFF)
+  for at in 0..file.size {
+    file[at] ^= flip
+    expect History.decode(file) fails Refusal(_)
+    file[at] ^= flip
+  }
+}
+
+test "an empty file or an mbox isn't a history" {
+  expect History.decode("") fails :empty
+  expect History.decode(alert("a", "0")) fails :not_a_history
+}
