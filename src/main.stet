@@ -1,9 +1,10 @@
-// runrules MBOX
+// runrules [--history FILE] MBOX
 //
 // Reads a shift's alert emails, and prints the run rules' signals and the emails it couldn't read.
 import cli
 import io
 import system
+import ./history { History, Refusal, Run }
 import ./mailbox
 import ./report { Report }
 import ./shift { Shift }
@@ -11,15 +12,50 @@ import ./shift { Shift }
 // Applies the Western Electric run rules to the controller alerts in an mbox file. Exits with 1 if
 // there's a signal or an unreadable email.
 data Options {
+  history: cli.File?,    // carry runs on from the shifts in FILE, and record this one there
   mbox: cli.FileOrDash,  // the saved alerts, or - for standard input
 }
 
-Options is cli.Cli { mbox as "MBOX" }
+Options is cli.Cli { history as "--history FILE", mbox as "MBOX" }
 
-fn run_alone(file: cli.FileOrDash) -> Report {
-  var input = io.reader_or_stdin(file.path()), shift = Shift.new()
-  mailbox.read_into(edit shift, () => input.next())
-  Report.of(shift)
+data HistoryError { problem: Text }
+
+HistoryError is Shown {
+  fn text(self) -> Text { "can't use the history {@problem}" }
+}
+
+fn run(options: Options) -> Report {
+  var input = io.reader_or_stdin(options.mbox.path())
+  file = options.history else {
+    var shift = Shift.new()
+    mailbox.read_into(edit shift, () => input.next())
+    return Report.of(shift)
+  }
+
+  // All of it is read first, so that other runs aren't kept waiting by a slow pipe.
+  mbox = input.read_all()
+  done = record(file.path(), mbox) catch e {
+    match e {
+      Refusal(refusal) => fail HistoryError { problem: "\"{file.text()}\": {refusal.reason}" }
+      io.Error(error) => fail HistoryError { problem: "{error}" }
+      else => fail e
+    }
+  }
+
+  status = if done.is_new { "Recorded" } else { "Already recorded" }
+  Report { ..done.report, lines: done.report.lines + ["{status} as shift {done.shift}."] }
+}
+
+// Runs take turns, and the file is replaced in one step.
+fn record(path: Path, mbox: [u8]) -> Run {
+  var done: Run? = none
+  io.update(path, saved => {
+    var history = if saved is some(file) { History.decode(file) } else { History.new() }
+    done = history.run(mbox)
+    history.encode()
+  })
+
+  done else panic("an update that succeeds has called its function")
 }
 
 fn print_lines(lines: [Text]) {
@@ -30,7 +66,7 @@ fn print_lines(lines: [Text]) {
 
 fn main() -> u8 {
   options = cli.read<Options>("runrules") catch e { return cli.report(e) }
-  report = run_alone(options.mbox) catch e {
+  report = run(options) catch e {
     return io.report(2, "runrules: {system.unquoted_line("{e}")}")
   }
 

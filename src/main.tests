@@ -642,3 +642,182 @@ test "a file that's missing or isn't an mbox exits with 2" with scenarios {
     expect run_command("").exit_code == 2
   })
 }
+
+fn saved_alert(chart: Str, subgroup: Int, limits: Str, measurements: Str) -> Text {
+  "From line3@plant.example Thu Jan  7 06:00:00 2027\nFrom: line3@plant.example\n"
+    + "Subject: {chart} {subgroup}\nMessage-ID: <{chart.lower_ascii()}{subgroup}@plant.example>\n\n"
+    + "Chart: {chart}\nSubgroup: {subgroup}\n{limits}\nMeasurements: {measurements}\n\n"
+}
+
+fn bore(subgroup: Int, measurements: Str) -> Text {
+  saved_alert("Bore", subgroup, "Center line: 10.00\nSigma: 0.10", measurements)
+}
+
+fn length(subgroup: Int, measurements: Str) -> Text {
+  saved_alert("Length", subgroup, "Center line: 50.0\nSigma: 0.5", measurements)
+}
+
+const days = bore(101, "10.04, 10.06")
+  + bore(102, "10.02, 10.04")
+  + length(7, "48.7, 48.9")
+  + bore(103, "10.09, 10.11")
+  + bore(104, "10.05, 10.07")
+  + bore(105, "10.24, 10.26")
+
+const evening = bore(105, "10.24, 10.26")
+  + bore(106, "10.21, 10.23")
+  + bore(107, "10.01, 10.03")
+  + bore(108, "10.26, 10.28")
+  + bore(109, "10.23, ERR")
+
+const night = bore(109, "10.23, 10.25") + length(8, "48.8, 49.0") + bore(110, "10.03, 10.05")
+const morning = bore(111, "10.06, 10.08")
+
+const days_report = "6 messages: 6 points on 2 charts, 0 unreadable. 0 signals.\n"
+const morning_report = "1 message: 1 point on 1 chart, 0 unreadable. 0 signals.\n"
+
+const evening_report = """
+  Rule 2: two of three beyond 2 sigma, above the center line, on Bore from line3@plant.example
+    shift 1, message 6, subgroup 105: mean 10.25 (center line 10, sigma 0.1)
+    message 2, subgroup 106: mean 10.22 (center line 10, sigma 0.1)
+
+  Rule 4: eight in a row, above the center line, on Bore from line3@plant.example
+    shift 1, message 1, subgroup 101: mean 10.05 (center line 10, sigma 0.1)
+    shift 1, message 2, subgroup 102: mean 10.03 (center line 10, sigma 0.1)
+    shift 1, message 4, subgroup 103: mean 10.1 (center line 10, sigma 0.1)
+    shift 1, message 5, subgroup 104: mean 10.06 (center line 10, sigma 0.1)
+    shift 1, message 6, subgroup 105: mean 10.25 (center line 10, sigma 0.1)
+    message 2, subgroup 106: mean 10.22 (center line 10, sigma 0.1)
+    message 3, subgroup 107: mean 10.02 (center line 10, sigma 0.1)
+    message 4, subgroup 108: mean 10.27 (center line 10, sigma 0.1)
+
+  Unreadable emails
+    message 1, "Bore 105": a copy of shift 1, message 6
+    message 5, "Bore 109": Measurements has "ERR" where a number should be
+
+  5 messages: 3 points on 1 chart, 2 unreadable. 2 signals.
+
+  """
+
+const night_report = """
+  Rule 2: two of three beyond 2 sigma, above the center line, on Bore from line3@plant.example
+    shift 2, message 4, subgroup 108: mean 10.27 (center line 10, sigma 0.1)
+    message 1, subgroup 109: mean 10.24 (center line 10, sigma 0.1)
+
+  Rule 3: four of five beyond 1 sigma, above the center line, on Bore from line3@plant.example
+    shift 1, message 6, subgroup 105: mean 10.25 (center line 10, sigma 0.1)
+    shift 2, message 2, subgroup 106: mean 10.22 (center line 10, sigma 0.1)
+    shift 2, message 4, subgroup 108: mean 10.27 (center line 10, sigma 0.1)
+    message 1, subgroup 109: mean 10.24 (center line 10, sigma 0.1)
+
+  Rule 2: two of three beyond 2 sigma, below the center line, on Length from line3@plant.example
+    shift 1, message 3, subgroup 7: mean 48.8 (center line 50, sigma 0.5)
+    message 2, subgroup 8: mean 48.9 (center line 50, sigma 0.5)
+
+  3 messages: 3 points on 2 charts, 0 unreadable. 3 signals.
+
+  """
+
+fn with_shifts(scene: fn()) {
+  files: List<(Str, [u8])> = [
+    ("days.mbox", days),
+    ("evening.mbox", evening),
+    ("night.mbox", night),
+    ("morning.mbox", morning),
+  ]
+  scenarios.run(main, autostart: false, files: files, scene)
+}
+
+fn run_shift(arguments: Str, input: Str = "") -> CommandResult {
+  run_command("--history line3.history {arguments}", input: input)
+}
+
+fn saved_history() -> List<u8>? { scenarios.read_file_bytes("line3.history") }
+
+test "runs carry on from one shift to the next" with scenarios {
+  with_shifts(() => {
+    expect run_shift("days.mbox")
+      == CommandResult { stdout: days_report + "Recorded as shift 1.\n" }
+    expect run_shift("evening.mbox")
+      == CommandResult { exit_code: 1, stdout: evening_report + "Recorded as shift 2.\n" }
+    expect run_shift("night.mbox")
+      == CommandResult { exit_code: 1, stdout: night_report + "Recorded as shift 3.\n" }
+
+    before = saved_history()
+    expect run_shift("-", input: evening)
+      == CommandResult { exit_code: 1, stdout: evening_report + "Already recorded as shift 2.\n" }
+    expect run_shift("days.mbox")
+      == CommandResult { stdout: days_report + "Already recorded as shift 1.\n" }
+    expect run_shift("missing.mbox") == CommandResult {
+      exit_code: 2,
+      stderr: "runrules: \"missing.mbox\": no such file or folder\n",
+    }
+
+    expect saved_history() == before
+
+    expect run_command("--history days.mbox morning.mbox") == CommandResult {
+      exit_code: 2,
+      stderr: "runrules: can't use the history \"days.mbox\": it's some other kind of file\n",
+    }
+
+    expect scenarios.read_file("days.mbox") == days
+    expect run_shift("morning.mbox")
+      == CommandResult { stdout: morning_report + "Recorded as shift 4.\n" }
+  })
+}
+
+test "shift by shift, the whole output and the exit code match a plain model's" (
+  stretches: Stretches,
+  cuts: model.Cuts,
+) with scenarios {
+  messages = model.messages_of(stretches)
+  ends = model.shift_ends(messages.size, cuts)
+  with_tool(
+    () => for at, file in model.mboxes(messages, ends) {
+      report = model.shift_report(messages, ends, at + 1)
+      scenarios.write_file("shift.mbox", file)
+      expect run_shift("shift.mbox") == CommandResult {
+        exit_code: if report.ends_with(" 0 unreadable. 0 signals.\n") { 0 } else { 1 },
+        stdout: "{report}Recorded as shift {at + 1}.\n",
+      }
+    }
+  )
+}
+
+test "an mbox that can't be read doesn't create a history" with scenarios {
+  with_shifts(() => {
+    result = run_shift(each("missing.mbox", "-"), input: "Sigma: 1\n")
+    expect result.exit_code == 2 and result.stdout == "" and saved_history() is none
+  })
+}
+
+test "a history that's empty, cut short or changed is refused and left alone" with scenarios {
+  with_shifts(() => {
+    _ = run_shift("days.mbox")
+    whole = saved_history() else panic("the shift was recorded")
+    var changed = copy whole
+    changed[whole.size / 2] ^= 1
+    (file, reason) = each(
+      (List<u8>(), "it's empty"),
+      (copy whole[..whole.size - 1], "it's damaged or cut short"),
+      (changed, "it's damaged or cut short"),
+    )
+
+    scenarios.write_file("line3.history", file)
+    expect run_shift(each("days.mbox", "evening.mbox")) == CommandResult {
+      exit_code: 2,
+      stderr: "runrules: can't use the history \"line3.history\": {reason}\n",
+    }
+
+    expect saved_history() == file
+  })
+}
+
+test "a history that can't be written gives no report" with scenarios {
+  with_shifts(() => {
+    expect run_command("--history nowhere/line3.history days.mbox") == CommandResult {
+      exit_code: 2,
+      stderr: "runrules: can't use the history \"nowhere/line3.history\": no such file or folder\n",
+    }
+  })
+}
