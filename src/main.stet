@@ -1,4 +1,4 @@
-// runrules [--history FILE] MBOX
+// runrules [--history FILE [--preview]] MBOX
 //
 // Reads a shift's alert emails, and prints the run rules' signals and the emails it couldn't read.
 import cli
@@ -13,8 +13,9 @@ import ./shift { Shift }
 // there's a signal or an unreadable email.
 data Options {
   history: cli.File?,    // carry runs on from the shifts in FILE, and record this one there
+  preview: Bool,         // with --history, print the report but don't record the shift
   mbox: cli.FileOrDash,  // the saved alerts, or - for standard input
-}
+} where not preview or history is not none, "--preview needs --history"
 
 Options is cli.Cli { history as "--history FILE", mbox as "MBOX" }
 
@@ -33,17 +34,33 @@ fn run(options: Options) -> Report {
   }
 
   // All of it is read first, so that other runs aren't kept waiting by a slow pipe.
-  mbox = input.read_all()
-  done = record(file.path(), mbox) catch e {
+  done = run_with_history(file, input.read_all(), options.preview)
+  Report { ..done.report, lines: done.report.lines + [last_line(done, options.preview)] }
+}
+
+fn run_with_history(file: cli.File, mbox: [u8], is_preview: Bool) -> Run {
+  {
+    if is_preview { preview(file.path(), mbox) } else { record(file.path(), mbox) }
+  } catch e {
     match e {
       Refusal(refusal) => fail HistoryError { problem: "\"{file.text()}\": {refusal.reason}" }
       io.Error(error) => fail HistoryError { problem: "{error}" }
       else => fail e
     }
   }
+}
 
-  status = if done.is_new { "Recorded" } else { "Already recorded" }
-  Report { ..done.report, lines: done.report.lines + ["{status} as shift {done.shift}."] }
+fn last_line(done: Run, is_preview: Bool) -> Text {
+  if not done.is_new { return "Already recorded as shift {done.shift}." }
+  if is_preview { "Preview: not recorded." } else { "Recorded as shift {done.shift}." }
+}
+
+fn preview(path: Path, mbox: [u8]) -> Run {
+  var history = History.decode(io.read(path)) catch io.Error { reason: :missing, .. } {
+    History.new()
+  }
+
+  history.run(mbox)
 }
 
 // Runs take turns, and the file is replaced in one step.

@@ -740,6 +740,8 @@ test "runs carry on from one shift to the next" with scenarios {
       == CommandResult { stdout: days_report + "Recorded as shift 1.\n" }
     expect run_shift("evening.mbox")
       == CommandResult { exit_code: 1, stdout: evening_report + "Recorded as shift 2.\n" }
+    expect run_shift("--preview night.mbox")
+      == CommandResult { exit_code: 1, stdout: night_report + "Preview: not recorded.\n" }
     expect run_shift("night.mbox")
       == CommandResult { exit_code: 1, stdout: night_report + "Recorded as shift 3.\n" }
 
@@ -772,16 +774,21 @@ test "shift by shift, the whole output and the exit code match a plain model's" 
 ) with scenarios {
   messages = model.messages_of(stretches)
   ends = model.shift_ends(messages.size, cuts)
-  with_tool(
-    () => for at, file in model.mboxes(messages, ends) {
+  with_tool(() => {
+    for at, file in model.mboxes(messages, ends) {
       report = model.shift_report(messages, ends, at + 1)
+      exit_code: u8 = if report.ends_with(" 0 unreadable. 0 signals.\n") { 0 } else { 1 }
       scenarios.write_file("shift.mbox", file)
-      expect run_shift("shift.mbox") == CommandResult {
-        exit_code: if report.ends_with(" 0 unreadable. 0 signals.\n") { 0 } else { 1 },
-        stdout: "{report}Recorded as shift {at + 1}.\n",
-      }
+      before = saved_history()
+      expect run_shift("--preview shift.mbox")
+        == CommandResult { exit_code, stdout: "{report}Preview: not recorded.\n" }
+      expect saved_history() == before
+      expect run_shift("shift.mbox")
+        == CommandResult { exit_code, stdout: "{report}Recorded as shift {at + 1}.\n" }
+      expect run_shift("--preview shift.mbox")
+        == CommandResult { exit_code, stdout: "{report}Already recorded as shift {at + 1}.\n" }
     }
-  )
+  })
 }
 
 test "an mbox that can't be read doesn't create a history" with scenarios {
@@ -804,7 +811,7 @@ test "a history that's empty, cut short or changed is refused and left alone" wi
     )
 
     scenarios.write_file("line3.history", file)
-    expect run_shift(each("days.mbox", "evening.mbox")) == CommandResult {
+    expect run_shift(each("days.mbox", "evening.mbox", "--preview evening.mbox")) == CommandResult {
       exit_code: 2,
       stderr: "runrules: can't use the history \"line3.history\": {reason}\n",
     }
@@ -819,5 +826,13 @@ test "a history that can't be written gives no report" with scenarios {
       exit_code: 2,
       stderr: "runrules: can't use the history \"nowhere/line3.history\": no such file or folder\n",
     }
+  })
+}
+
+test "a preview needs a history" with scenarios {
+  with_shifts(() => {
+    result = run_command("--preview days.mbox")
+    expect result.exit_code == 2 and result.stdout == ""
+    expect result.stderr.contains("--preview needs --history")
   })
 }
