@@ -1,7 +1,7 @@
 // These tests run the real main on a simulated machine.
 import codec
 import extra/mbox
-import server/scenarios { CommandResult, run_command }
+import server/scenarios { CommandResult, check_all_or_nothing, check_concurrent, run_command }
 import ./alert
 import ./model
 
@@ -834,5 +834,49 @@ test "a preview needs a history" with scenarios {
     result = run_command("--preview days.mbox")
     expect result.exit_code == 2 and result.stdout == ""
     expect result.stderr.contains("--preview needs --history")
+  })
+}
+
+test "a full disk or a history that may not be read gives no report" with scenarios {
+  with_shifts(() => {
+    _ = run_shift("days.mbox")
+    before = saved_history()
+    is_full = each(true, false)
+    scenarios.main_host().edit_disk(disk => {
+      if is_full { disk.free_bytes = 0 } else { disk.denied = ["line3.history"] }
+    })
+
+    result =
+      run_shift(if is_full { "night.mbox" } else { each("night.mbox", "--preview night.mbox") })
+    expect result.exit_code == 2 and result.stdout == ""
+    expect result.stderr.starts_with("runrules: can't use the history ")
+
+    scenarios.main_host().edit_disk(disk => disk.denied = [])
+    expect saved_history() == before
+  })
+}
+
+test "whatever fails, the history is as it was or has the whole shift" with scenarios {
+  with_shifts(() => {
+    if each(false, true) { _ = run_shift("days.mbox") }
+
+    // This shift has no findings, so a run that says `Recorded` exits with 0, and has to last.
+    check_all_or_nothing("--history line3.history morning.mbox", reads: [
+      "--history line3.history --preview morning.mbox",
+      "--history line3.history --preview evening.mbox",
+    ])
+  })
+}
+
+table Concurrent | arguments: Str {
+  evening        | "--history line3.history evening.mbox"
+  night          | "--history line3.history night.mbox"
+  preview        | "--history line3.history --preview night.mbox"
+}
+
+test "two runs at once act as if one ran after the other" with scenarios {
+  with_shifts(() => {
+    if each(false, true) { _ = run_shift("days.mbox") }
+    check_concurrent(each(Concurrent.all).arguments, each(Concurrent.all).arguments)
   })
 }
