@@ -9,6 +9,10 @@ import ./shift { Point, Shift }
 // program would read the mbox differently.
 pub data Record { mbox_digest: [u8; 32], points: List<Point>, report: Report }
 
+spec fn Record.is_of(self, mbox: [u8]) -> Bool { @mbox_digest == sha256.sha256(mbox) }
+
+spec fn points_of(shifts: [Record]) -> [Point] { shifts.flat_map(record => record.points) }
+
 // Shift 1 is first.
 pub type History { pub readonly shifts: List<Record> = [] }
 History is Bytes { is_saved = true }
@@ -25,6 +29,34 @@ pub fn History.new() -> History { History {} }
 
 // Adds the mbox as the next shift, unless it's that of a recorded one.
 pub fn History.run(edit self, mbox: [u8]) -> Run {
+  // An mbox is new just if no recorded shift has its digest, and only a new one changes anything.
+  claim if succeeds {
+    result.is_new == (old @shifts).all(record => not record.is_of(mbox))
+  }
+
+  claim if fails or not result.is_new { identical(self, old self) }
+
+  // A new shift comes after the recorded ones, which stay as they were.
+  claim if succeeds and result.is_new {
+    @shifts.size == result.shift and @shifts[..@shifts.size - 1] == old @shifts
+  }
+
+  // Its report is made from all the recorded points and its own, and all of its own are recorded.
+  claim if succeeds and result.is_new {
+    any Report.of(shift) returned report {
+      report == result.report
+        and shift.number == result.shift
+        and shift.points[..shift.carried] == points_of(old @shifts)
+        and shift.points[shift.carried..] == @shifts[@shifts.size - 1].points
+    }
+  }
+
+  // Either way, the report is the one that's kept for the first shift with this mbox.
+  claim if succeeds {
+    @shifts.find_where(record => record.is_of(mbox)) == result.shift - 1
+      and @shifts[result.shift - 1].report == result.report
+  }
+
   mbox_digest = sha256.sha256(mbox)
   if @shifts.find_where(record => record.mbox_digest == mbox_digest) is some(at) {
     return Run { shift: at + 1, report: @shifts[at].report, is_new: false }
@@ -58,4 +90,9 @@ pub fn History.decode(file: [u8]) -> History {
   end = file.size - checksum_size
   if end < first_line.size or file[end..] != sha256.sha256(file[..end]) { fail Refusal.damaged }
   bytes.try_decode<History>(file[first_line.size..end]) else fail Refusal.damaged
+}
+
+// What's written is never refused, and gives the same history.
+pub proof fn reads_back(history: History) {
+  claim (History.decode(history.encode()) == history) catch _ { false }
 }

@@ -25,7 +25,15 @@ HistoryError is Shown {
   fn text(self) -> Text { "can't use the history {@problem}" }
 }
 
+// The only way that any file is changed is by recording a shift.
+claim never uses files except [files.read, record]
+
 fn run(options: Options) -> Report {
+  claim if options.history is none or options.preview { record never called }
+
+  // There's no report until the history has been saved.
+  claim if succeeds and options.history is not none and not options.preview { io.update returned _ }
+
   var input = io.reader_or_stdin(options.mbox.path())
   file = options.history else {
     var shift = Shift.new()

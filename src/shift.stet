@@ -44,25 +44,23 @@ pub type Shift {
     point.place.shift < @number or point.place.message <= @points.size - @carried + @skipped.size
   }
   claim is_in_file_order(@points)
-  // No point is a copy of another.
-  claim every later in 0..@points.size {
-    every earlier in 0..later { not is_copy(@points[later].alert, @points[earlier].alert) }
-  }
-  // `originals` has every point that has an identity, and nothing else.
-  claim every point in @points {
-    if point.alert.identity() is some(identity) { @originals.get(identity) == point.place }
-  }
-  claim every identity, place in @originals {
-    any point in @points { point.place == place and point.alert.identity() == identity }
-  }
+  claim has_no_copies(@points)
+  claim are_originals(@originals, @points)
 
 pub fn Shift.new() -> Shift { Shift { number: 1 } }
 
 // Starts a shift that carries on from these points. Returns none if earlier shifts can't have left
 // them.
 pub fn Shift.after(take earlier: List<Point>, number: Size) -> Shift? {
+  claim if result is some(shift) {
+    shift.number == number and shift.points == old earlier and shift.message_count() == 0
+  }
+
   var originals = Map<Identity, Place>()
   for at, point in earlier {
+    invariant is_in_file_order(earlier[..at]) and has_no_copies(earlier[..at])
+    invariant are_originals(originals, earlier[..at])
+
     if point.place.shift >= number { return none }
     if at > 0 and earlier[at - 1].place >= point.place { return none }
     if point.alert.identity() is some(identity) {
@@ -80,6 +78,8 @@ pub fn Shift.message_count(self) -> Size { @points.size - @carried + @skipped.si
 
 // Records what came of the file's next message.
 pub fn Shift.add(edit self, take outcome: Outcome) {
+  claim @has_start_of(old self)
+
   // An alert is a point unless it's a copy of one. A copy leaves the points as they were.
   claim match old outcome {
     :point(alert) => if (old @points).any(point => is_copy(alert, point.alert)) {
@@ -116,8 +116,31 @@ fn copy_notice(alert: Alert, original: Place, current_shift: Size) -> Unreadable
   Unreadable { subject: alert.subject, reason: "a copy of {original.name(current_shift)}" }
 }
 
+// The two have the same number, and carry on from the same points.
+pub spec fn Shift.has_start_of(self, other: Shift) -> Bool {
+  @number == other.number and @points[..@carried] == other.points[..other.carried]
+}
+
+spec fn Shift.is_own(self, point: Point) -> Bool { point.place.shift == @number }
+
 spec fn is_copy(alert: Alert, earlier: Alert) -> Bool {
   alert.identity() is not none and alert.identity() == earlier.identity()
+}
+
+spec fn has_no_copies(points: [Point]) -> Bool {
+  every later in 0..points.size {
+    every earlier in 0..later { not is_copy(points[later].alert, points[earlier].alert) }
+  }
+}
+
+// `originals` has every point that has an identity, and nothing else.
+spec fn are_originals(originals: Map<Identity, Place>, points: [Point]) -> Bool {
+  (every point in points {
+    if point.alert.identity() is some(identity) { originals.get(identity) == point.place }
+  })
+    and every identity, place in originals {
+      any point in points { point.place == place and point.alert.identity() == identity }
+    }
 }
 
 spec fn Shift.adds_point(self, before: Shift, alert: Alert) -> Bool {
@@ -136,6 +159,8 @@ spec fn Shift.adds_skipped(self, before: Shift, email: Unreadable) -> Bool {
 
 // Returns the signals whose last point is in this shift.
 pub fn Shift.signals(self) -> List<Signal> {
+  claim result == @all_signals().filter(signal => @is_own(signal.points[signal.points.size - 1]))
+
   var signals = @all_signals()
   signals.retain(signal => signal.end().shift == @number)
   signals
