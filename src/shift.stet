@@ -1,6 +1,6 @@
 // A shift's messages, numbered from 1 in the order of the file, and the signals among them and the
 // points of the shifts before it.
-part proofs/shift
+part proofs/shift, proofs/carrying
 
 import ./alert { Alert, Chart, Identity, Outcome, Unreadable }
 import ./run_rules { Rule }
