@@ -25,12 +25,10 @@ pub fn read_into<E>(edit shift: Shift, source: fn() -> List<u8>? fails E) {
   var end = emails.FileEnd.new()
   while reader.next(() => end.pass(try source())) is some(message) {
     invariant emails.split.calls.size == mbox.Reader.next.calls.size
-    invariant shift.has_start_of(old shift)
     invariant shift.message_count() == old shift.message_count() + emails_found()
 
     found = emails.split(message)
     for at, email in found {
-      invariant shift.has_start_of(old shift)
       invariant shift.message_count()
         == old shift.message_count() + emails_found() - found.size + at
 

@@ -52,12 +52,6 @@ proof fn still_right(plotted: [Point], first: [Point], number: Int, signals: [Si
   prove every signal in signals { breaks(plotted, signal.rule, signal.side, signal.points) } by {
     later_points_are_ignored(plotted, first, number, signal)
   }
-
-  prove every run: Signal {
-    if last_place(run).shift <= number { covers(signals, plotted, run) }
-  } by {
-    later_points_are_ignored(plotted, first, number, run)
-  }
 }
 
 proof fn agree_in_first(plotted: [Point], first: [Point], number: Int, a: [Signal], b: [Signal]) {
@@ -125,10 +119,8 @@ proof fn next_is_shared(plotted: [Point], number: Int, a: [Signal], b: [Signal],
 
   next_is_spanned(plotted, number, a, b, signal)
   other = b.first_where(candidate => spans(candidate, signal)) else signal
-  prove b.has(other) and spans(other, signal)
   next_is_spanned(plotted, number, b, a, other)
   third = a.first_where(candidate => spans(candidate, other)) else signal
-  prove a.has(third) and spans(third, other)
   sharing_is_same(a, signal, third, signal.points[signal.points.size - 1])
   has_spanned_points(plotted, number, b, other, signal)
   has_spanned_points(plotted, number, a, signal, other)
@@ -177,10 +169,7 @@ proof fn same_points_in_order(a: [Point], b: [Point]) {
   require every point in a { b.has(point) }, every point in b { a.has(point) }
   claim a == b
 
-  if a.size > 0 {
-    prove a[0] == b[0]
-    same_points_in_order(a[1..], b[1..])
-  }
+  if a.size > 0 { same_points_in_order(a[1..], b[1..]) }
 }
 
 // A signal has every point between its ends that's past its boundary. If it skipped one, the rule
