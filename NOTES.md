@@ -77,8 +77,9 @@ None.
 - An earlier shift's point is named with its shift, in a signal and in a copy's reason.
 - An mbox with the same bytes as a recorded one gets the report and exit code that it got then, and
   isn't recorded again. That goes for a second empty mbox too.
-- A preview writes nothing, so it doesn't find out whether the history could be written.
+- A preview, or a file that's run again, needs the same access to the history's folder as a run that
+  records. A preview doesn't try to save, so it doesn't notice a full disk or a read-only file.
 - A history that isn't whole and undamaged is refused, and left as it is. So is an empty file.
-- Of two runs that record in one history, the second waits for the first. A preview never waits.
+- Of two runs with one history, the second waits for the first, even if either is a preview.
 - The shift is recorded before its report is printed, so a report that was lost can be had by
   running the same file again.

@@ -19,17 +19,19 @@ data Options {
 
 Options is cli.Cli { history as "--history FILE", mbox as "MBOX" }
 
+data DontSave {}
 data HistoryError { problem: Text }
 
 HistoryError is Shown {
   fn text(self) -> Text { "can't use the history {@problem}" }
 }
 
-// The only way that any file is changed is by recording a shift.
-claim never uses files except [files.read, record]
+// Any change to a file is made in one step, while other runs wait.
+claim never uses files except [files.read, io.update]
 
 fn run(options: Options) -> Report {
-  claim if options.history is none or options.preview { record never called }
+  claim if options.history is none { io.update never called }
+  claim if options.preview { io.update never returned _ }
 
   // There's no report until the history has been saved.
   claim if succeeds and options.history is not none and not options.preview { io.update returned _ }
@@ -46,41 +48,30 @@ fn run(options: Options) -> Report {
   Report { ..done.report, lines: done.report.lines + [last_line(done, options.preview)] }
 }
 
-fn run_with_history(file: cli.File, mbox: [u8], is_preview: Bool) -> Run {
-  {
-    if is_preview { preview(file.path(), mbox) } else { record(file.path(), mbox) }
-  } catch e {
-    match e {
-      Refusal(refusal) => fail HistoryError { problem: "\"{file.text()}\": {refusal.reason}" }
-      io.Error(error) => fail HistoryError { problem: "{error}" }
-      else => fail e
-    }
-  }
-}
-
 fn last_line(done: Run, is_preview: Bool) -> Text {
   if not done.is_new { return "Already recorded as shift {done.shift}." }
   if is_preview { "Preview: not recorded." } else { "Recorded as shift {done.shift}." }
 }
 
-fn preview(path: Path, mbox: [u8]) -> Run {
-  var history = History.decode(io.read(path)) catch io.Error { reason: :missing, .. } {
-    History.new()
+// Runs take turns, and the file is replaced in one step. A preview does all that a run does until
+// it's time to save, so that it too is refused if the file is a pipe or its folder is missing.
+fn run_with_history(file: cli.File, mbox: [u8], is_preview: Bool) -> Run {
+  var done: Run? = none
+  io.update(file.path(), saved => {
+    var history = if saved is some(contents) { History.decode(contents) } else { History.new() }
+    done = history.run(mbox)
+    if is_preview { fail DontSave {} }
+    history.encode()
+  }) catch e {
+    match e {
+      DontSave(_) => {}
+      Refusal(refusal) => fail HistoryError { problem: "\"{file.text()}\": {refusal.reason}" }
+      io.Error(error) => fail HistoryError { problem: "{error}" }
+      else => fail e
+    }
   }
 
-  history.run(mbox)
-}
-
-// Runs take turns, and the file is replaced in one step.
-fn record(path: Path, mbox: [u8]) -> Run {
-  var done: Run? = none
-  io.update(path, saved => {
-    var history = if saved is some(file) { History.decode(file) } else { History.new() }
-    done = history.run(mbox)
-    history.encode()
-  })
-
-  done else panic("an update that succeeds has called its function")
+  done else panic("the update has called its function")
 }
 
 fn print_lines(lines: [Text]) {

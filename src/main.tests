@@ -820,9 +820,10 @@ test "a history that's empty, cut short or changed is refused and left alone" wi
   })
 }
 
-test "a history that can't be written gives no report" with scenarios {
+test "a history in a missing folder gives no report, even in a preview" with scenarios {
+  preview = each("", "--preview ")
   with_shifts(() => {
-    expect run_command("--history nowhere/line3.history days.mbox") == CommandResult {
+    expect run_command("--history nowhere/line3.history {preview}days.mbox") == CommandResult {
       exit_code: 2,
       stderr: "runrules: can't use the history \"nowhere/line3.history\": no such file or folder\n",
     }

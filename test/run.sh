@@ -42,3 +42,18 @@ expect_text err 'no such file or folder'
 
 expect_exit 0 "$PROGRAM" --help
 expect_text out usage
+
+# A history that's a pipe is refused, and not waited for.
+mkfifo pipe
+expect_exit 2 "$PROGRAM" --history pipe in
+expect_text err history
+expect_exit 2 "$PROGRAM" --history pipe --preview in
+expect_text err history
+
+# A preview leaves nothing behind, and needs the history's folder as a run does.
+mkdir folder
+expect_exit 1 "$PROGRAM" --history folder/new --preview in
+expect_text out 'Preview: not recorded.'
+rmdir folder
+expect_exit 2 "$PROGRAM" --history folder/new --preview in
+expect_text err 'no such file or folder'
