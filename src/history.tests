@@ -1,3 +1,4 @@
+import codec
 import extra/mbox
 import ./model
 
@@ -139,4 +140,18 @@ test "a history with any byte changed is refused" {
 test "an empty file or an mbox isn't a history" {
   expect History.decode("") fails :empty
   expect History.decode(alert("a", "0")) fails :not_a_history
+}
+
+// The first version with --history wrote this, for `alert("a", "2.5")`.
+const first_version =
+  "cnVucnVsZXMgaGlzdG9yeQqBpsihA3opUC1T21ggcErlh4gs+QvPGwfTDPe4C4iUrIWIiC1XXFVTPEXLhOmCb0XY"
+    + "xwBhWDcxIG1lc3NhZ2U6IDEgcG9pbnQgb24gMSBjaGFydCwgMCB1bnJlYWRhYmxlLiAwIHNpZ25hbHMuoQI67yr6"
+    + "hZ0A4gZTd5XQauFFPGFAeD6C3zA6dOBDYUB44ISjD8pkLZZF5IIsL4RtAEExgiwvhG0AQTCCLC+EbQFCMjUB4IIW"
+    + "LEbHAQEs8fTAkGthO9lb8YEnPi0m3q1m5uGUX5Mk94tIFgPHfg=="
+
+test "a history that the first version wrote still opens" {
+  var history = History.decode(codec.from_base64(first_version) else panic("it's Base64"))
+  expect not history.run(alert("a", "2.5")).is_new
+  expect history.run(alert("b", "2.6")).report.lines[1]
+    == "  shift 1, message 1: mean 2.5 (center line 0, sigma 1)"
 }
