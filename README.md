@@ -24,7 +24,7 @@ Build it with `stet build`, and give it a file, or `-` for standard input:
     5 messages: 4 points on 1 chart, 1 unreadable. 2 signals.
 
 It exits with 0 if there's nothing to look into, 1 if there's a signal or an unreadable email, and 2
-if it couldn't read the file or write the report.
+if it couldn't read the file, use the history or write the report.
 
 ## An alert
 
@@ -47,10 +47,40 @@ chart, `Subgroup` (or neither has one), center line, sigma and mean, and it's th
 unreadable emails as `a copy of message N`. An alert with no Message-ID, or a blank one, is never a
 copy.
 
+## From one shift to the next
+
+With `--history FILE`, each run records its mbox in FILE as the next shift, and each chart's runs
+carry on from its recorded points. FILE is created if it's missing, and the old mboxes aren't needed.
+
+    $ tmp/main --history line3.history evening.mbox
+    Rule 2: two of three beyond 2 sigma, above the center line, on Bore from line3@plant.example
+      shift 1, message 6, subgroup 105: mean 10.25 (center line 10, sigma 0.1)
+      message 2, subgroup 106: mean 10.22 (center line 10, sigma 0.1)
+
+    Unreadable emails
+      message 1, "Bore 105": a copy of shift 1, message 6
+
+    2 messages: 1 point on 1 chart, 1 unreadable. 1 signal.
+    Recorded as shift 2.
+
+- The report has only the signals whose last point is in this shift.
+- An mbox that's byte for byte that of a recorded shift gets the report that it got then, and
+  `Already recorded as shift 2.` That's also how to get back a report that was lost.
+- For a look in mid-shift, add `--preview`. It gives the same report, and records nothing.
+- A FILE that isn't a whole, undamaged history is refused and left alone. It can't be edited, and a
+  shift can't be taken out again, so keep a copy if you may want to go back.
+- If two engineers run at once on one machine, the second waits. Each needs to be able to write in
+  FILE's folder, even for a preview.
+
 ## Limits
 
 These can give a wrong answer with no warning.
 
+- **Saves that overlap.** An alert with no Message-ID counts twice if it's in two shifts' mboxes.
+- **Shifts must be run in order.** Dates are ignored, so an mbox that's run late is plotted after the
+  recorded ones, which can invent a run or hide one.
+- **A history on a shared drive.** Runs on different machines may not wait for each other, and one's
+  shift could then be lost. Run them on one machine, or one at a time.
 - **Shared addresses.** `Line 3 <alerts@x>` and `Line 4 <alerts@x>` are one sender. Unless each names
   its `Chart`, their points are on one chart, which can invent a run or hide one.
 - **Forwarded alerts.** An alert that a colleague forwarded is on the colleague's chart, so it's
@@ -72,16 +102,25 @@ The proofs start from the numbers and the chart that were read from each email.
 - A subgroup's total is the exact sum of its measurements. Its mean is beyond a zone boundary exactly
   when it's strictly past it, however many decimal places its numbers have. So a mean on a boundary
   is in the inner zone.
-- Over a whole shift, with all of its charts, rules and sides:
+- Over a whole shift and any recorded before it, with all of their charts, rules and sides:
   - Every signal is real. Its points are on one chart, break its rule, and are named in the order of
-    the file.
+    the shifts and their files.
   - No signal is missed or late. Of any points that break a rule, the first is in a signal of that
     rule, which is complete by the last of them.
   - No message is in two signals of the same rule.
   - The signals are in the order of their last points, and then by rule.
+- A shift's signals are just those that end in it, of the signals that its points give together with
+  those of all earlier shifts and any later ones.
+- A new shift starts from all the recorded points, and is recorded with all of its own. The shifts
+  before it stay as they were.
+- An mbox with the SHA-256 of a recorded one gets that shift's report, and leaves the shifts as they
+  were. So an mbox is only recorded once.
+- A history reads back as it was written.
+- Nothing is written without `--history`, and a preview never completes a save. Any other run has a
+  report only once its save has succeeded.
 - Every message that was found in the file is recorded exactly once, as a point or as unreadable, and
   the points stay in their order. Finding the messages is only tested.
-- No point is a copy of another. An alert that's a copy of a point is recorded as unreadable, and
+- No point is a copy of another, in any shift. An alert that's a copy of a point is recorded as unreadable, and
   leaves the points as they were. Any other readable alert is a point. Telling whether two alerts
   are the same is only tested, and so is the reason that a copy is listed with.
 - The report has a heading for each signal that it's given, a line below that for each of its points,
@@ -99,8 +138,14 @@ The proofs don't say that the program always finishes, or never panics or runs o
   and that the report has no other lines.
 - That the command hands each step's result to the next, and its exit codes. Its whole output is
   compared with a plain model's, on generated mbox files.
-- Its speed. A file of 100,000 alerts takes about a second.
+- That a history that's cut short or changed is refused, and that a preview leaves it as it was.
+- That the history is as it was or has the whole shift after a kill, a power cut or a failing disk,
+  and that two runs at once act as if one ran after the other.
+- Its speed. A file of 100,000 alerts takes about a second. With 100,000 points recorded, an ordinary
+  shift takes about 0.3 s and 200 MB, or 0.9 s and 500 MB if every point was in signals. Both grow
+  with the history, which takes about 170 bytes for each point and keeps every report.
 
 ## What's checked at run time
 
 A subgroup has at least one measurement and a sigma above zero, and a signal has at least one point.
+Before a shift is added, the recorded points are checked to be in order and to have no copies.
