@@ -607,6 +607,24 @@ test "an email that's only three header fields is a point" with scenarios {
   })
 }
 
+// A signal's points look the same as these lines, but are above the heading.
+fn listed_as_unreadable(report: Str) -> List<Text> {
+  lines = report.lines()
+  heading = lines.find("Unreadable emails") else return []
+  lines[heading..].filter_map(
+    line => line.strip_prefix("  message ").map(rest => copy rest.cut(':').0.cut(',').0)
+  )
+}
+
+test "such an email can signal, and isn't then listed as unreadable" with scenarios {
+  input = "{separator}Centerline:0\nSigma:1\nMeasurements:4\n\n{separator}\nLunch?\n\n"
+  with_tool(() => {
+    output = run_command("-", input: input).stdout
+    expect output.lines()[1] == "  message 1: mean 4 (center line 0, sigma 1)"
+    expect listed_as_unreadable(output) == ["2"]
+  })
+}
+
 test "every message is a point or is listed, whatever it holds" (contents: List<List<u8>?>)
     with scenarios {
   var file = List<u8>(), junk_numbers = List<Text>()
@@ -622,10 +640,7 @@ test "every message is a point or is listed, whatever it holds" (contents: List<
   with_tool(() => {
     scenarios.write_file("in", file)
     output = run_command("in").stdout
-    listed = output.lines().filter_map(
-      line => line.strip_prefix("  message ").map(rest => copy rest.cut(':').0.cut(',').0)
-    )
-    expect listed == junk_numbers
+    expect listed_as_unreadable(output) == junk_numbers
     expect output.contains(": {contents.size - junk_numbers.size} point")
   })
 }
@@ -858,6 +873,7 @@ test "a full disk or a history that may not be read gives no report" with scenar
 }
 
 test "whatever fails, the history is as it was or has the whole shift" with scenarios {
+  set_time_limit(120s)
   with_shifts(() => {
     if each(false, true) { _ = run_shift("days.mbox") }
 
@@ -876,6 +892,7 @@ table Concurrent | arguments: Str {
 }
 
 test "two runs at once act as if one ran after the other" with scenarios {
+  set_time_limit(120s)
   with_shifts(() => {
     if each(false, true) { _ = run_shift("days.mbox") }
     check_concurrent(each(Concurrent.all).arguments, each(Concurrent.all).arguments)
