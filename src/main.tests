@@ -3,6 +3,7 @@ import codec
 import extra/mbox
 import server/scenarios { CommandResult, check_all_or_nothing, check_concurrent, run_command }
 import ./alert
+import ./emails as splitting
 import ./model
 
 const example: [u8] = embed "../examples/shift.mbox"
@@ -596,8 +597,27 @@ test "wherever a file is cut off, its last email gives the whole mean or is unre
 }
 
 // A long search can draw bytes that make a real alert.
-fn is_alert(bytes: [u8]) -> Bool {
-  alert.read_message(mbox.Message { bytes: concat([bytes, "\n"]) }) is :point(_)
+fn is_alert(bytes: [u8]) -> Bool { alert.read_message(mbox.Message { bytes }) is :point(_) }
+
+// It can also draw a separator that's appended to an unfinished line, which starts another email.
+fn emails_in(bytes: [u8]) -> List<List<u8>> {
+  if not bytes.split('\n').any(line => line.find_last_bytes("From ") is some(at) and at > 0) {
+    return [concat([bytes, "\n"])]
+  }
+
+  var saved = List<u8>()
+  mbox.write(mbox.Message { bytes }, edit saved)
+  quoted = saved[saved.find_or_end('\n') + 1..saved.size - 1]
+  splitting.split(mbox.Message { bytes: quoted }).map(email => email.bytes)
+}
+
+test "an appended separator starts an email even among junk" with scenarios {
+  junk = "\u{0}From ThuJan1 0:0:0 0000\nsubject:"
+  expect emails_in(junk).size == 2
+  with_tool(() => {
+    expect listed_as_unreadable(run_command("-", input: "{separator}{junk}\n\n").stdout)
+      == ["1", "2"]
+  })
 }
 
 test "an email that's only three header fields is a point" with scenarios {
@@ -627,12 +647,16 @@ test "such an email can signal, and isn't then listed as unreadable" with scenar
 
 test "every message is a point or is listed, whatever it holds" (contents: List<List<u8>?>)
     with scenarios {
-  var file = List<u8>(), junk_numbers = List<Text>()
-  for at, content in contents {
+  var file = List<u8>(), junk_numbers = List<Text>(), count = 0
+  for content in contents {
     if content is some(bytes) {
       mbox.write(mbox.Message { bytes }, edit file)
-      if not is_alert(bytes) { junk_numbers.push("{at + 1}") }
+      for found in emails_in(bytes) {
+        count += 1
+        if not is_alert(found) { junk_numbers.push("{count}") }
+      }
     } else {
+      count += 1
       file.extend(email("0"))
     }
   }
@@ -641,7 +665,7 @@ test "every message is a point or is listed, whatever it holds" (contents: List<
     scenarios.write_file("in", file)
     output = run_command("in").stdout
     expect listed_as_unreadable(output) == junk_numbers
-    expect output.contains(": {contents.size - junk_numbers.size} point")
+    expect output.contains(": {count - junk_numbers.size} point")
   })
 }
 
