@@ -1,7 +1,15 @@
 # Notes
 
 ## Open questions
-None.
+1. Is it right to refuse `--forget` when a later shift's report depends on that shift? The ticket
+   says that the shift counts as never run, but the later reports are filed and can't change. So
+   rules 1 to 3 and 8 would break, and for now they win. There are two cases.
+   - A later shift would have had other signals. If one of its signals would vanish, that signal's
+     points could be counted again. If one would appear, nobody would ever be told.
+   - A later shift listed an alert as a copy of one of its points, as the whole shift does after a
+     run in mid-shift. That subgroup would drop out of its chart, which can hide a run or invent one.
+
+   The way round is to forget the later shifts first, newest first, and then run their mboxes again.
 
 ## Rules that must always hold
 1. Every signal is real: the subgroups that it names do break its rule.
@@ -14,10 +22,15 @@ None.
 7. Adding a copy of an alert anywhere after it never adds, removes or changes a signal, apart from
    the messages' numbers.
 8. Shift by shift, with a history, I get exactly the signals that all the shifts' points would give
-   in one file, each in the shift of its last point.
-9. Running the same file again never changes the history, or any later report.
+   in one file, each in the shift of its last point. A forgotten shift counts as never run, and its
+   own signals are withdrawn.
+9. Running the same file again never changes the history, or any later report, unless its shift has
+   been forgotten.
 10. If a run fails or is killed, the history is as it was or has the whole shift. I see `Recorded`
     only once it has.
+11. Once a shift is forgotten, no new signal names any of its points.
+12. I see `Forgot` only once the shift is out. If the command fails or is killed, the history is as
+    it was or lacks just that shift.
 
 ## Other rules
 - An alert is `Name: value` lines, in the text or the header.
@@ -80,6 +93,9 @@ None.
 - A preview, or a file that's run again, needs the same access to the history's folder as a run that
   records. A preview doesn't try to save, so it doesn't notice a full disk or a read-only file.
 - A history that isn't whole and undamaged is refused, and left as it is. So is an empty file.
-- Of two runs with one history, the second waits for the first, even if either is a preview.
+- Of two runs with one history, the second waits for the first, even if either is a preview or a
+  `--forget`.
 - The shift is recorded before its report is printed, so a report that was lost can be had by
   running the same file again.
+- A point that was in one of a forgotten shift's signals is free to join a new one.
+- A shift is forgotten before `Forgot` is printed, so it's out even if that line is lost.
