@@ -7,7 +7,16 @@ import ./shift { Point, Shift }
 
 // The report is kept, and not made again, so that it's the same even if a later version of the
 // program would read the mbox differently.
-pub data Record { mbox_digest: [u8; 32], points: List<Point>, report: Report }
+pub data Record { mbox_digest: [u8; 32]?, points: List<Point>, report: Report }
+
+// This takes a forgotten shift's place, so that its number is never used again.
+const forgotten = Record {
+  mbox_digest: none,
+  points: [],
+  report: Report { lines: [], has_findings: false },
+}
+
+fn Record.is_forgotten(self) -> Bool { @mbox_digest is none }
 
 spec fn Record.is_of(self, mbox: [u8]) -> Bool { @mbox_digest == sha256.sha256(mbox) }
 
@@ -21,6 +30,15 @@ pub table Refusal | reason: Str {
   empty           | "it's empty"
   not_a_history   | "it's some other kind of file"
   damaged         | "it's damaged or cut short"
+}
+
+pub type CantForget = never_recorded | already_forgotten
+
+pub fn CantForget.reason(self) -> Text {
+  match self {
+    :never_recorded => "it was never recorded"
+    :already_forgotten => "it's forgotten already"
+  }
 }
 
 pub data Run { shift: Size, report: Report, is_new: Bool }
@@ -70,6 +88,14 @@ pub fn History.run(edit self, mbox: [u8]) -> Run {
   report = Report.of(shift)
   @shifts.push(Record { mbox_digest, points: shift.own_points(), report })
   Run { shift: shift.number, report, is_new: true }
+}
+
+// Takes a shift out, and returns how many points it had.
+pub fn History.forget(edit self, number: Int) -> Size {
+  if not 1 <= number <= @shifts.size { fail CantForget.never_recorded }
+  if @shifts[number - 1].is_forgotten() { fail CantForget.already_forgotten }
+
+  replace(edit @shifts[number - 1], forgotten).points.size
 }
 
 // A history file has this line, then the shifts, and then the SHA-256 of all that.

@@ -149,9 +149,58 @@ const first_version =
     + "hZ0A4gZTd5XQauFFPGFAeD6C3zA6dOBDYUB44ISjD8pkLZZF5IIsL4RtAEExgiwvhG0AQTCCLC+EbQFCMjUB4IIW"
     + "LEbHAQEs8fTAkGthO9lb8YEnPi0m3q1m5uGUX5Mk94tIFgPHfg=="
 
+fn saved(base64: Str) -> List<u8> { codec.from_base64(base64) else panic("it's Base64") }
+
 test "a history that the first version wrote still opens" {
-  var history = History.decode(codec.from_base64(first_version) else panic("it's Base64"))
+  var history = History.decode(saved(first_version))
   expect not history.run(alert("a", "2.5")).is_new
   expect history.run(alert("b", "2.6")).report.lines[1]
     == "  shift 1, message 1: mean 2.5 (center line 0, sigma 1)"
+}
+
+test "a history that the first version wrote is written back byte for byte" {
+  expect History.decode(saved(first_version)).encode() == saved(first_version)
+}
+
+fn history_of(files: [Text]) -> History {
+  var history = History.new()
+  for file in files { _ = history.run(file) }
+  history
+}
+
+test "a forgotten shift's points join no signal, and its mbox and alerts are new again" {
+  var history = History.decode(saved(first_version))
+  expect history.forget(1) == 1
+  history = History.decode(history.encode())
+  expect history.run(each(alert("a", "2.5"), alert("a", "2.50"), alert("b", "2.6"))) == Run {
+    shift: 2,
+    report: Report {
+      lines: ["1 message: 1 point on 1 chart, 0 unreadable. 0 signals."],
+      has_findings: false,
+    },
+    is_new: true,
+  }
+}
+
+test "a withdrawn signal's earlier point can join a new one" {
+  var history = history_of([alert("a", "2.5"), alert("b", "2.6")])
+  _ = history.forget(2)
+  expect history.run(alert("c", "2.7")).report.lines[1..3].join("\n")
+    == "  shift 1, message 1: mean 2.5 (center line 0, sigma 1)\n"
+      + "  message 1: mean 2.7 (center line 0, sigma 1)"
+}
+
+test "copies and unreadable emails aren't counted among a forgotten shift's points" {
+  var history = history_of([alert("a", "0") + alert("a", "0") + alert("b", "ERR"), ""])
+  expect history.forget(1) == 1
+  expect history.forget(2) == 0
+}
+
+test "only a recorded shift can be forgotten, and only once" {
+  var history = history_of([alert("a", "0"), ""])
+  _ = history.forget(2)
+  before = copy history
+  expect history.forget(each(Int.min_value(), -1, 0, 3, Int.max_value())) fails :never_recorded
+  expect history.forget(2) fails :already_forgotten
+  expect history == before
 }
