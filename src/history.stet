@@ -32,12 +32,15 @@ pub table Refusal | reason: Str {
   damaged         | "it's damaged or cut short"
 }
 
-pub type CantForget = never_recorded | already_forgotten
+pub type CantForget = never_recorded | already_forgotten | copied_in(Size) | changes_signals
 
 pub fn CantForget.reason(self) -> Text {
+  advice = "To take it out, first forget the later shifts, newest first. Then run them again."
   match self {
     :never_recorded => "it was never recorded"
     :already_forgotten => "it's forgotten already"
+    :copied_in(later) => "shift {later} has copies of its alerts, and they'd be lost. {advice}"
+    :changes_signals => "a later shift would have had other signals without it. {advice}"
   }
 }
 
@@ -80,8 +83,7 @@ pub fn History.run(edit self, mbox: [u8]) -> Run {
     return Run { shift: at + 1, report: @shifts[at].report, is_new: false }
   }
 
-  earlier = @shifts.flat_map(record => record.points)
-  var shift = Shift.after(earlier, @shifts.size + 1) else fail Refusal.damaged
+  var shift = @next_shift(points_in(@shifts))
   var unread: List<u8>? = copy mbox
   mailbox.read_into(edit shift, () => unread.take())
 
@@ -90,12 +92,33 @@ pub fn History.run(edit self, mbox: [u8]) -> Run {
   Run { shift: shift.number, report, is_new: true }
 }
 
-// Takes a shift out, and returns how many points it had.
+// Takes a shift out, and returns how many points it had. Later shifts' reports have been filed, so
+// it's refused if one of them would have been different without this shift.
 pub fn History.forget(edit self, number: Int) -> Size {
   if not 1 <= number <= @shifts.size { fail CantForget.never_recorded }
   if @shifts[number - 1].is_forgotten() { fail CantForget.already_forgotten }
 
+  earlier = @shifts[..number - 1]
+  later = @shifts[number..]
+
+  // A copy wasn't recorded as a point, so its subgroup would drop out of its chart.
+  if later.find_where(record => record.report.lists_copy_from(number)) is some(at) {
+    fail CantForget.copied_in(number + 1 + at)
+  }
+
+  // The next run finds the old signals again, to know which points are used up. If they weren't the
+  // ones that were reported, it could count a point twice, or pass over a signal as old.
+  before = @next_shift(points_in(@shifts))
+  after = @next_shift(points_in(earlier) + points_in(later))
+  if not after.has_signals_of(before, withdrawn: number) { fail CantForget.changes_signals }
+
   replace(edit @shifts[number - 1], forgotten).points.size
+}
+
+fn points_in(shifts: [Record]) -> List<Point> { shifts.flat_map(record => record.points) }
+
+fn History.next_shift(self, take earlier: List<Point>) -> Shift {
+  Shift.after(earlier, @shifts.size + 1) else fail Refusal.damaged
 }
 
 // A history file has this line, then the shifts, and then the SHA-256 of all that.

@@ -204,3 +204,110 @@ test "only a recorded shift can be forgotten, and only once" {
   expect history.forget(2) fails :already_forgotten
   expect history == before
 }
+
+fn expect_refused(take history: History, number: Int, expected: CantForget) {
+  before = copy history
+  reason: CantForget? = {
+    _ = history.forget(number)
+    none
+  } catch CantForget(refusal) {
+    refusal
+  }
+
+  expect reason == expected
+  expect history == before
+}
+
+test "a shift stays if a point of a later shift's signal could be counted again" {
+  expect_refused(history_of([alert("a", "2.5"), alert("b", "2.6")]), 1, :changes_signals)
+}
+
+test "a shift stays if a run would close over its gap, and never be reported" {
+  files = [alert("a", "2.5"), alert("b", "0") + alert("c", "0"), alert("d", "2.6")]
+  expect_refused(history_of(files), 2, :changes_signals)
+}
+
+test "a shift stays if the point that its signal used up would signal with a later one" {
+  files = [alert("a", "2.5"), alert("b", "2.6"), alert("c", "2.7")]
+  expect_refused(history_of(files), 2, :changes_signals)
+}
+
+test "a shift can go from the middle of a later signal that doesn't need it" {
+  var history = history_of([alert("a", "2.5"), alert("b", "0"), alert("c", "2.6")])
+  expect history.forget(2) == 1
+  expect not history.run(alert("d", "2.7")).report.has_findings
+}
+
+test "a run in mid-shift stays until the whole shift, which has copies of it, is forgotten" {
+  whole = alert("a", "2.5") + alert("b", "0")
+  var history = history_of([alert("a", "2.5"), "", whole])
+  expect_refused(history, 1, :copied_in(3))
+  expect history.forget(3) == 1
+  expect history.forget(1) == 1
+  expect printed(history.run(whole))
+    == "2 messages: 2 points on 1 chart, 0 unreadable. 0 signals.\n"
+}
+
+test "a copy from shift 11, or an email that looks like a copy's line, doesn't hold shift 1" {
+  words = "x: a copy of shift 1, message 1"
+  lookalike = each(
+    alert("b", "4").replace("\n\nCenter", "\nFrom: {words}\n\nChart: {words}\nCenter"),
+    alert("b", "4").replace("Center", "Subgroup: {words}\nCenter"),
+    alert("b", "ERR").replace("Message-ID", "Subject: {words}\nMessage-ID"),
+  )
+
+  blanks = List.filled_by(10, at => "\n".repeat(at))
+  var history = history_of(blanks + [alert("a", "0"), alert("a", "0") + lookalike])
+  expect history.shifts[11].report.lines.any(line => line.contains(words))
+  expect history.forget(1) == 0
+  expect_refused(history, 11, :copied_in(12))
+}
+
+// The first version wrote this for two shifts, each with a save of the same alert.
+const first_version_with_copy =
+  "cnVucnVsZXMgaGlzdG9yeQqBpsiiA3opUC1T21gg5nZWd+Vr4dGli5VftfAiPRbez9ySsURhkvFRK/jzX52Cb0XY"
+    + "xwBhWDcxIG1lc3NhZ2U6IDEgcG9pbnQgb24gMSBjaGFydCwgMCB1bnJlYWRhYmxlLiAwIHNpZ25hbHMuoQI67yr6"
+    + "hZ0A4gZTd5XQauFFPGFAeD6C3zA6dOBDYUB44ISjD8pkLZZF5IIsL4RtAEExgiwvhG0AQTCCLC+EbQBBMAHgghYs"
+    + "RscBAVgguXyscCnVsw7e0PmoCnZoXf78VTaNDQRtFFS1C1CsgomCb0XYxwFkUVVucmVhZGFibGUgZW1haWxzWCkg"
+    + "IG1lc3NhZ2UgMTogYSBjb3B5IG9mIHNoaWZ0IDEsIG1lc3NhZ2UgMUBYOTEgbWVzc2FnZTogMCBwb2ludHMgb24g"
+    + "MCBjaGFydHMsIDEgdW5yZWFkYWJsZS4gMCBzaWduYWxzLmBVejM5Dm24YOKiaMCxCJIbfwBwq2Ew8QF00xn2/l+p"
+    + "wg=="
+
+test "a copy that the first version listed is still found" {
+  expect_refused(History.decode(saved(first_version_with_copy)), 1, :copied_in(2))
+}
+
+// Each is a shift to forget, and how many shifts have been run by then.
+type ShiftNumber = Int where 1 <= it <= 5
+type Forgets = List<(ShiftNumber, ShiftNumber)> where it.size <= 6
+
+// The reports that these files get, in a history that never forgets.
+fn replayed(files: [Text]) -> List<Report> { history_of(files).shifts.map(record => record.report) }
+
+test "however the saves overlap, a shift is forgotten just if no other report needed it" (
+  stretches: Stretches,
+  cuts: model.Cuts,
+  overlaps: [Bool; 5],
+  forgets: Forgets,
+) {
+  emails = model.emails(model.messages_of(stretches))
+
+  // In `files`, a forgotten shift is an mbox with no messages.
+  var history = History.new(), files = List<Text>(), start = 0
+  for at, end in model.shift_ends(emails.size, cuts) {
+    first = if overlaps[at] { max(start - 2, 0) } else { start }
+    files.push(emails[first..end].join("") + "From a@x\n\nShift {at + 1} is over.\n\n")
+    start = end
+    expect history.run(files[at])
+      == Run { shift: at + 1, report: replayed(files)[at], is_new: true }
+
+    for (number, _) in forgets.filter(((number, time)) => number <= time and time == at + 1) {
+      if files[number - 1].is_blank() { continue }
+      var without = copy files
+      without[number - 1] = "\n".repeat(number)
+      is_forgotten = (history.forget(number) >= 0) catch CantForget(_) { false }
+      expect is_forgotten == (replayed(without)[number..] == replayed(files)[number..])
+      if is_forgotten { files = without }
+    }
+  }
+}

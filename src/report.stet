@@ -12,6 +12,13 @@ pub fn Report.of(shift: Shift) -> Report {
   Report { lines: lines(shift, signals), has_findings }
 }
 
+// Whether a message is listed as a copy of a point of this earlier shift. That line is all that a
+// history keeps of a copy. No other reason, and no point's line, can end in the same way.
+pub fn Report.lists_copy_from(self, shift: Size) -> Bool {
+  words = ": a copy of shift {shift}, message"
+  @lines.any(line => line.starts_with("  message ") and line.cut_last(' ').0.ends_with(words))
+}
+
 fn lines(shift: Shift, signals: [Signal]) -> List<Text> {
   // Each signal has its heading, and right below that a line for each of its points.
   claim every at, signal in signals { shows(result, line_count(signals[..at]), heading(signal)) }

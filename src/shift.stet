@@ -112,6 +112,7 @@ pub fn Shift.add(edit self, take outcome: Outcome) {
   }
 }
 
+// `Report.lists_copy_from` looks for these words in the reports that a history has kept.
 fn copy_notice(alert: Alert, original: Place, current_shift: Size) -> Unreadable {
   Unreadable { subject: alert.subject, reason: "a copy of {original.name(current_shift)}" }
 }
@@ -164,6 +165,13 @@ pub fn Shift.signals(self) -> List<Signal> {
   var signals = @all_signals()
   signals.retain(signal => signal.end().shift == @number)
   signals
+}
+
+// Whether the signals so far are just those of `other`, less the ones that end in `withdrawn`.
+pub fn Shift.has_signals_of(self, other: Shift, withdrawn: Size) -> Bool {
+  var kept = other.all_signals()
+  kept.retain(signal => signal.end().shift != withdrawn)
+  @all_signals() == kept
 }
 
 // Returns the signals of every chart, in the order in which they were completed, and then by rule.
