@@ -1,29 +1,47 @@
 // runrules [--history FILE [--preview]] MBOX
+// runrules --history FILE --forget N
 //
 // Reads a shift's alert emails, and prints the run rules' signals and the emails it couldn't read.
 import cli
 import io
 import system
-import ./history { History, Refusal, Run }
+import ./history { CantForget, History, Refusal, Run }
 import ./mailbox
 import ./report { Report }
 import ./shift { Shift }
 
+// It's text so that a number that's too large for an Int is refused as any unrecorded shift is.
+type Digits = Text
+  where not it.is_empty() and it.bytes.all(byte => byte.is_digit()),
+    "has to be a whole number, that of a shift in the history"
+
 // Applies the Western Electric run rules to the controller alerts in an mbox file. Exits with 1 if
 // there's a signal or an unreadable email.
 data Options {
-  history: cli.File?,    // carry runs on from the shifts in FILE, and record this one there
-  preview: Bool,         // with --history, print the report but don't record the shift
-  mbox: cli.FileOrDash,  // the saved alerts, or - for standard input
-} where not preview or history is not none, "--preview needs --history"
+  history: cli.File?,     // carry runs on from the shifts in FILE, and record this one there
+  preview: Bool,          // with --history, print the report but don't record the shift
+  forget: Digits?,        // with --history and no MBOX, take shift N out of the history
+  mbox: cli.FileOrDash?,  // the saved alerts, or - for standard input
+}
+  where mbox is not none or forget is not none, "too few arguments for MBOX: expected 1",
+    not preview or history is not none, "--preview needs --history",
+    forget is none or history is not none, "--forget needs --history",
+    forget is none or mbox is none, "--forget can't be given with an mbox",
+    forget is none or not preview, "--forget can't be given with --preview"
 
-Options is cli.Cli { history as "--history FILE", mbox as "MBOX" }
+Options is cli.Cli {
+  history as "--history FILE", forget as "--forget N", mbox as "MBOX"
+}
 
 data DontSave {}
 data HistoryError { problem: Text }
 
 HistoryError is Shown {
   fn text(self) -> Text { "can't use the history {@problem}" }
+}
+
+fn history_error(file: cli.File, reason: Str) -> HistoryError {
+  HistoryError { problem: "\"{file.text()}\": {reason}" }
 }
 
 // Any change to a file is made in one step, while other runs wait.
@@ -36,7 +54,12 @@ fn run(options: Options) -> Report {
   // There's no report until the history has been saved.
   claim if succeeds and options.history is not none and not options.preview { io.update returned _ }
 
-  var input = io.reader_or_stdin(options.mbox.path())
+  if options.forget is some(digits) {
+    return forget(options.history else panic("--forget has a history"), digits)
+  }
+
+  mbox = options.mbox else panic("every other command has an mbox")
+  var input = io.reader_or_stdin(mbox.path())
   file = options.history else {
     var shift = Shift.new()
     mailbox.read_into(edit shift, () => input.next())
@@ -65,13 +88,32 @@ fn run_with_history(file: cli.File, mbox: [u8], is_preview: Bool) -> Run {
   }) catch e {
     match e {
       DontSave(_) => {}
-      Refusal(refusal) => fail HistoryError { problem: "\"{file.text()}\": {refusal.reason}" }
+      Refusal(refusal) => fail history_error(file, refusal.reason)
       io.Error(error) => fail HistoryError { problem: "{error}" }
       else => fail e
     }
   }
 
   done else panic("the update has called its function")
+}
+
+fn forget(file: cli.File, digits: Digits) -> Report {
+  var number = 0, point_count = 0
+  io.update(file.path(), saved => {
+    var history = History.decode(saved else fail io.error(file.path(), :missing))
+    number = digits.to_int() else fail CantForget.never_recorded
+    point_count = history.forget(number)
+    history.encode()
+  }) catch e {
+    fail match e {
+      CantForget(why) => history_error(file, "shift {digits} can't be forgotten, as {why.reason()}")
+      Refusal(refusal) => history_error(file, refusal.reason)
+      io.Error(error) => HistoryError { problem: "{error}" }
+    }
+  }
+
+  line = "Forgot shift {number}, which had {point_count.with_noun("point", "points")}."
+  Report { lines: [line], has_findings: false }
 }
 
 fn print_lines(lines: [Text]) {

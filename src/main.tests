@@ -850,10 +850,11 @@ test "a history that's empty, cut short or changed is refused and left alone" wi
     )
 
     scenarios.write_file("line3.history", file)
-    expect run_shift(each("days.mbox", "evening.mbox", "--preview evening.mbox")) == CommandResult {
-      exit_code: 2,
-      stderr: "runrules: can't use the history \"line3.history\": {reason}\n",
-    }
+    expect run_shift(each("days.mbox", "evening.mbox", "--preview evening.mbox", "--forget 1"))
+      == CommandResult {
+        exit_code: 2,
+        stderr: "runrules: can't use the history \"line3.history\": {reason}\n",
+      }
 
     expect saved_history() == file
   })
@@ -920,5 +921,128 @@ test "two runs at once act as if one ran after the other" with scenarios {
   with_shifts(() => {
     if each(false, true) { _ = run_shift("days.mbox") }
     check_concurrent(each(Concurrent.all).arguments, each(Concurrent.all).arguments)
+  })
+}
+
+fn ticket_alert(line: Int, chart: Str, subgroup: Int, measurements: Str) -> Text {
+  saved_alert(chart, subgroup, "Center line: 10.00\nSigma: 0.10", measurements)
+    .replace("line3@", "line{line}@")
+    .replace("<{chart.lower_ascii()}", "<{chart.lower_ascii()}-")
+}
+
+test "a mistaken shift is forgotten, and its number isn't used again" with scenarios {
+  first = ticket_alert(3, "Bore", 101, "10.01, 10.03") + ticket_alert(3, "Bore", 102, "9.94, 9.96")
+  wrong = ticket_alert(9, "Length", 1, "9.97, 9.99")
+    + ticket_alert(9, "Length", 2, "10.04, 10.06")
+    + ticket_alert(9, "Length", 3, "10.24, 10.26")
+  third =
+    ticket_alert(3, "Bore", 103, "10.03, 10.05") + ticket_alert(3, "Bore", 104, "10.22, 10.24")
+  fourth = ticket_alert(9, "Length", 1, "9.97, 9.99")
+    + ticket_alert(9, "Length", 4, "10.26, 10.28")
+    + ticket_alert(3, "Bore", 105, "10.21, 10.23")
+  quiet = "on 1 chart, 0 unreadable. 0 signals.\n"
+  report = """
+    Rule 2: two of three beyond 2 sigma, above the center line, on Bore from line3@plant.example
+      shift 3, message 2, subgroup 104: mean 10.23 (center line 10, sigma 0.1)
+      message 3, subgroup 105: mean 10.22 (center line 10, sigma 0.1)
+
+    3 messages: 3 points on 2 charts, 0 unreadable. 1 signal.
+
+    """
+  with_tool(() => {
+    expect run_shift("-", input: first)
+      == CommandResult { stdout: "2 messages: 2 points {quiet}Recorded as shift 1.\n" }
+    expect run_shift("-", input: wrong)
+      == CommandResult { stdout: "3 messages: 3 points {quiet}Recorded as shift 2.\n" }
+    expect run_shift("-", input: third)
+      == CommandResult { stdout: "2 messages: 2 points {quiet}Recorded as shift 3.\n" }
+    expect run_shift("--forget 2")
+      == CommandResult { stdout: "Forgot shift 2, which had 3 points.\n" }
+    expect_not_forgotten("2", "it's forgotten already")
+    expect run_shift("-", input: fourth)
+      == CommandResult { exit_code: 1, stdout: report + "Recorded as shift 4.\n" }
+    expect run_shift("--forget 4")
+      == CommandResult { stdout: "Forgot shift 4, which had 3 points.\n" }
+    expect run_shift("-", input: fourth)
+      == CommandResult { exit_code: 1, stdout: report + "Recorded as shift 5.\n" }
+    expect run_shift("-", input: third)
+      == CommandResult { stdout: "2 messages: 2 points {quiet}Already recorded as shift 3.\n" }
+  })
+}
+
+fn expect_not_forgotten(number: Str, reason: Str) {
+  before = saved_history()
+  start = "runrules: can't use the history \"line3.history\": shift {number} can't be forgotten"
+  expect run_shift("--forget {number}")
+    == CommandResult { exit_code: 2, stderr: "{start}, as {reason}\n" }
+  expect saved_history() == before
+}
+
+test "the points are worded as in the summary, and numbers go on when no shift is left"
+    with scenarios {
+  (count, words) = each((0, "0 points"), (1, "1 point"), (1000, "1,000 points"))
+  with_shifts(() => {
+    expect run_shift("-", input: email("ERR") + email("0").repeat(count)).stdout
+      .contains(": {words} on ")
+    expect run_shift("--forget 1")
+      == CommandResult { stdout: "Forgot shift 1, which had {words}.\n" }
+    expect run_shift("days.mbox")
+      == CommandResult { stdout: days_report + "Recorded as shift 2.\n" }
+  })
+}
+
+test "a shift that can't be forgotten is refused with the reason, and the advice works"
+    with scenarios {
+  advice = "To take it out, first forget the later shifts, newest first. Then run them again."
+  with_shifts(() => {
+    for name in ["days", "evening", "night"] { _ = run_shift("{name}.mbox") }
+    for number in ["0", "4", "99999999999999999999"] {
+      expect_not_forgotten(number, "it was never recorded")
+    }
+
+    expect_not_forgotten("1", "shift 2 has copies of its alerts, and they'd be lost. {advice}")
+    expect_not_forgotten("2", "a later shift would have had other signals without it. {advice}")
+
+    for number in [3, 2, 1] { expect run_shift("--forget {number}").exit_code == 0 }
+    expect run_shift("evening.mbox").stdout
+      == run_command("evening.mbox").stdout + "Recorded as shift 4.\n"
+  })
+}
+
+test "forgetting doesn't create a missing history" with scenarios {
+  name = each("line3.history", "nowhere/line3.history")
+  with_tool(() => {
+    expect run_command("--history {name} --forget 1") == CommandResult {
+      exit_code: 2,
+      stderr: "runrules: can't use the history \"{name}\": no such file or folder\n",
+    }
+
+    expect scenarios.read_file_bytes(name) is none
+  })
+}
+
+table Misuse    | arguments: Str                                 | message: Str {
+  no_history    | "--forget 1"                                   | "--forget needs --history"
+  with_mbox     | "--history line3.history --forget 1 days.mbox" | "--forget can't be given with an mbox"
+  with_input    | "--history line3.history --forget 1 -"         | "--forget can't be given with an mbox"
+  with_preview  | "--history line3.history --forget 1 --preview" | "--forget can't be given with --preview"
+  word          | "--history line3.history --forget one"         | "--forget: has to be a whole number"
+  fraction      | "--history line3.history --forget 1.5"         | "--forget: has to be a whole number"
+  negative      | "--history line3.history --forget -1"          | "--forget: has to be a whole number"
+  no_number     | "--history line3.history --forget"             | "--forget needs a value"
+  no_mbox       | "--history line3.history"                      | "too few arguments for MBOX"
+  empty_preview | "--history line3.history --preview"            | "too few arguments for MBOX"
+}
+
+test "--forget needs just a history and a whole number, and other commands need an mbox"
+    with scenarios {
+  misuse = each(Misuse.all)
+  with_shifts(() => {
+    _ = run_shift("days.mbox")
+    before = saved_history()
+    result = run_command(misuse.arguments)
+    expect result.exit_code == 2 and result.stdout == ""
+    expect result.stderr.starts_with("runrules: {misuse.message}")
+    expect saved_history() == before
   })
 }
