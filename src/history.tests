@@ -277,10 +277,6 @@ test "a copy that the first version listed is still found" {
   expect_refused(History.decode(saved(first_version_with_copy)), 1, :copied_in(2))
 }
 
-// Each is a shift to forget, and how many shifts have been run by then.
-type ShiftNumber = Int where 1 <= it <= 5
-type Forgets = List<(ShiftNumber, ShiftNumber)> where it.size <= 6
-
 // The reports that these files get, in a history that never forgets.
 fn replayed(files: [Text]) -> List<Report> { history_of(files).shifts.map(record => record.report) }
 
@@ -288,7 +284,7 @@ test "however the saves overlap, a shift is forgotten just if no other report ne
   stretches: Stretches,
   cuts: model.Cuts,
   overlaps: [Bool; 5],
-  forgets: Forgets,
+  forgets: model.Forgets,
 ) {
   emails = model.emails(model.messages_of(stretches))
 
@@ -301,7 +297,7 @@ test "however the saves overlap, a shift is forgotten just if no other report ne
     expect history.run(files[at])
       == Run { shift: at + 1, report: replayed(files)[at], is_new: true }
 
-    for (number, _) in forgets.filter(((number, time)) => number <= time and time == at + 1) {
+    for number in model.due_after(at + 1, forgets) {
       if files[number - 1].is_blank() { continue }
       var without = copy files
       without[number - 1] = "\n".repeat(number)

@@ -914,6 +914,7 @@ table Concurrent | arguments: Str {
   evening        | "--history line3.history evening.mbox"
   night          | "--history line3.history night.mbox"
   preview        | "--history line3.history --preview night.mbox"
+  forget         | "--history line3.history --forget 1"
 }
 
 test "two runs at once act as if one ran after the other" with scenarios {
@@ -1044,5 +1045,62 @@ test "--forget needs just a history and a whole number, and other commands need 
     expect result.exit_code == 2 and result.stdout == ""
     expect result.stderr.starts_with("runrules: {misuse.message}")
     expect saved_history() == before
+  })
+}
+
+test "whatever is forgotten, the reports that stand have just the plain model's signals" (
+  stretches: Stretches,
+  cuts: model.Cuts,
+  forgets: model.Forgets,
+) with scenarios {
+  var messages = model.messages_of(stretches)
+  ends = model.shift_ends(messages.size, cuts)
+  files = model.mboxes(messages, ends)
+  var filed = Map<Int, Text>()
+  with_tool(() => {
+    for at, file in files {
+      report = model.shift_report(messages, ends, at + 1)
+      expect run_shift("-", input: file).stdout == "{report}Recorded as shift {at + 1}.\n"
+      filed[at + 1] = report
+
+      for number in model.due_after(at + 1, forgets) {
+        without = model.without_shift(messages, ends, number)
+        can_go = filed.has(number) and filed.all((shift, text) => {
+          shift == number or text == model.shift_report(without, ends, shift)
+        })
+
+        before = saved_history()
+        result = run_shift("--forget {number}")
+        if can_go {
+          expect result == CommandResult { stdout: model.forgot_line(messages, ends, number) }
+          _ = filed.swap_remove(number)
+          messages = without
+        } else {
+          expect result.exit_code == 2 and result.stdout == "" and saved_history() == before
+        }
+      }
+    }
+  })
+}
+
+test "whatever fails, the history is as it was or lacks just the forgotten shift" with scenarios {
+  set_time_limit(120s)
+  with_shifts(() => {
+    for name in ["days", "morning"] { _ = run_shift("{name}.mbox") }
+    check_all_or_nothing("--history line3.history --forget {each(1, 2)}", reads: [
+      "--history line3.history --preview days.mbox",
+      "--history line3.history --preview morning.mbox",
+    ])
+  })
+}
+
+test "a shift isn't said to be forgotten if the disk is full" with scenarios {
+  with_shifts(() => {
+    _ = run_shift("days.mbox")
+    before = saved_history()
+    scenarios.main_host().edit_disk(disk => disk.free_bytes = 0)
+    result = run_shift("--forget 1")
+    expect result.exit_code == 2 and result.stdout == "" and saved_history() == before
+    expect result.stderr.starts_with("runrules: can't use the history ")
   })
 }

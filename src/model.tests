@@ -73,6 +73,31 @@ pub fn signals_in_shift(messages: [Message], ends: [Int], shift: Int) -> List<Su
   signals(messages).filter(((_, _, numbers)) => shift_of(numbers[numbers.size - 1], ends) == shift)
 }
 
+// Each is a shift to forget, and how many shifts have been run by then.
+pub type ShiftNumber = Int where 1 <= it <= 5
+pub type Forgets = List<(ShiftNumber, ShiftNumber)> where it.size <= 6
+
+pub fn due_after(shift: Int, forgets: Forgets) -> List<Int> {
+  forgets
+    .filter(((number, time)) => number <= time and time == shift)
+    .map(((number, _)) => Int(number))
+}
+
+// The messages as if this shift was never run. Its own become junk, so the rest keep their numbers.
+pub fn without_shift(messages: [Message], ends: [Int], shift: Int) -> List<Message> {
+  List.filled_by(messages.size, at => if shift_of(at + 1, ends) == shift {
+    :junk
+  } else {
+    messages[at]
+  })
+}
+
+// What's printed when this shift is forgotten.
+pub fn forgot_line(messages: [Message], ends: [Int], shift: Int) -> Text {
+  points = messages[start_of(shift, ends)..ends[shift - 1]].count(message => message is not :junk)
+  "Forgot shift {shift}, which had {counted(points, "point")}.\n"
+}
+
 // Each message has limits of its own, so a point that's shown or judged with another's is noticed.
 fn center_line(number: Int) -> Int { 10 * number - 50 }
 

@@ -1,5 +1,5 @@
 #!/bin/sh
-# Runs the built program with a history: many runs at once, and a shift after 100,000 points.
+# Runs the built program with a history: many runs at once, and 100,000 points to follow and forget.
 set -eu
 
 # Prints an mbox of the alerts from $1 to $2, on ten charts. Each is beyond 3 sigma.
@@ -53,3 +53,16 @@ run out --history large.history second.mbox
 expect_text out '20 messages: 10 points on 10 charts, 10 unreadable. 40 signals.'
 expect_text out 'Recorded as shift 2.'
 expect_text out.all '  message 1, "Alert": a copy of shift 1, message 100061'
+
+# The large shift can be forgotten, but only once the one that has copies of its alerts is out.
+code=0
+"$PROGRAM" --history large.history --forget 1 2> err || code=$?
+[ "$code" = 2 ] || { echo "--forget 1: expected exit code 2, but got $code"; exit 1; }
+"$PROGRAM" --history large.history --forget 2 > out
+expect_text out 'Forgot shift 2, which had 10 points.'
+"$PROGRAM" --history large.history --forget 1 > out
+expect_text out 'Forgot shift 1, which had 100,070 points.'
+
+run out --history large.history second.mbox
+expect_text out '20 messages: 20 points on 10 charts, 0 unreadable. 30 signals.'
+expect_text out 'Recorded as shift 3.'
