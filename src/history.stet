@@ -95,6 +95,36 @@ pub fn History.run(edit self, mbox: [u8]) -> Run {
 // Takes a shift out, and returns how many points it had. Later shifts' reports have been filed, so
 // it's refused if one of them would have been different without this shift.
 pub fn History.forget(edit self, number: Int) -> Size {
+  claim if fails { identical(self, old self) }
+
+  // Only a recorded shift is forgotten, and the others keep their places, so no number is freed.
+  claim if succeeds {
+    1 <= number <= @shifts.size
+      and @shifts.size == (old @shifts).size
+      and not (old @shifts)[number - 1].is_forgotten()
+      and result == (old @shifts)[number - 1].points.size
+      and every at, record in @shifts { at == number - 1 or record == (old @shifts)[at] }
+  }
+
+  // It's left with no point for a later run to start from, and with no mbox to be known by.
+  claim if succeeds { @shifts[number - 1].points.is_empty() }
+  claim if succeeds {
+    every mbox: List<u8> { not @shifts[number - 1].is_of(mbox) }
+  }
+
+  // The points that are left give the signals that there were, apart from the shift's own.
+  claim if succeeds {
+    any Shift.has_signals_of(remaining, all, withdrawn) returned true {
+      remaining.points == points_of(@shifts)
+        and all.points == points_of(old @shifts)
+        and withdrawn == number
+    }
+  }
+
+  claim if succeeds {
+    every record in @shifts[number..] { not record.report.lists_copy_from(number) }
+  }
+
   if not 1 <= number <= @shifts.size { fail CantForget.never_recorded }
   if @shifts[number - 1].is_forgotten() { fail CantForget.already_forgotten }
 
@@ -112,7 +142,16 @@ pub fn History.forget(edit self, number: Int) -> Size {
   after = @next_shift(points_in(earlier) + points_in(later))
   if not after.has_signals_of(before, withdrawn: number) { fail CantForget.changes_signals }
 
-  replace(edit @shifts[number - 1], forgotten).points.size
+  proof forgetting_leaves_the_rest(@shifts, number - 1)
+  record = replace(edit @shifts[number - 1], forgotten)
+  prove @shifts == (old @shifts)[..number - 1] + [forgotten] + (old @shifts)[number..]
+  record.points.size
+}
+
+proof fn forgetting_leaves_the_rest(shifts: [Record], at: Int) {
+  require 0 <= at < shifts.size
+  claim points_of(shifts[..at] + [forgotten] + shifts[at + 1..])
+    == points_of(shifts[..at]) + points_of(shifts[at + 1..])
 }
 
 fn points_in(shifts: [Record]) -> List<Point> { shifts.flat_map(record => record.points) }

@@ -98,6 +98,9 @@ fn run_with_history(file: cli.File, mbox: [u8], is_preview: Bool) -> Run {
 }
 
 fn forget(file: cli.File, digits: Digits) -> Report {
+  // Nothing is said to be forgotten until the shift has been taken out, and the history saved.
+  claim if succeeds { History.forget returned _ and io.update returned _ }
+
   var number = 0, point_count = 0
   io.update(file.path(), saved => {
     var history = History.decode(saved else fail io.error(file.path(), :missing))

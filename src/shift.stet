@@ -169,6 +169,10 @@ pub fn Shift.signals(self) -> List<Signal> {
 
 // Whether the signals so far are just those of `other`, less the ones that end in `withdrawn`.
 pub fn Shift.has_signals_of(self, other: Shift, withdrawn: Size) -> Bool {
+  claim result
+    == (@all_signals()
+      == other.all_signals().filter(signal => last_place(signal).shift != withdrawn))
+
   var kept = other.all_signals()
   kept.retain(signal => signal.end().shift != withdrawn)
   @all_signals() == kept
