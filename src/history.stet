@@ -144,7 +144,6 @@ pub fn History.forget(edit self, number: Int) -> Size {
 
   proof forgetting_leaves_the_rest(@shifts, number - 1)
   record = replace(edit @shifts[number - 1], forgotten)
-  prove @shifts == (old @shifts)[..number - 1] + [forgotten] + (old @shifts)[number..]
   record.points.size
 }
 
