@@ -24,7 +24,7 @@ Build it with `stet build`, and give it a file, or `-` for standard input:
     5 messages: 4 points on 1 chart, 1 unreadable. 2 signals.
 
 It exits with 0 if there's nothing to look into, 1 if there's a signal or an unreadable email, and 2
-if it couldn't read the file, use the history or write the report.
+if it couldn't read the file, use the history, forget the shift or write the report.
 
 ## An alert
 
@@ -67,10 +67,36 @@ carry on from its recorded points. FILE is created if it's missing, and the old 
 - An mbox that's byte for byte that of a recorded shift gets the report that it got then, and
   `Already recorded as shift 2.` That's also how to get back a report that was lost.
 - For a look in mid-shift, add `--preview`. It gives the same report, and records nothing.
-- A FILE that isn't a whole, undamaged history is refused and left alone. It can't be edited, and a
-  shift can't be taken out again, so keep a copy if you may want to go back.
+- A FILE that isn't a whole, undamaged history is refused and left alone. It can't be edited by hand.
 - If two engineers run at once on one machine, the second waits. Each needs to be able to write in
   FILE's folder, even for a preview.
+
+## Taking a shift out
+
+If the wrong file was run, forget its shift:
+
+    $ tmp/main --history line3.history --forget 2
+    Forgot shift 2, which had 3 points.
+
+The shift then counts as never run, and its own signals are withdrawn. Its points join no new signal,
+and its alerts and its mbox are new again. The other shifts keep their numbers and their reports, and
+a forgotten number is never used again.
+
+It's refused, with exit code 2 and no change to FILE, if the shift was never recorded or is forgotten
+already, or if FILE is missing or damaged. It's also refused if a later shift's report depends on it,
+since a point could then be counted twice, or a signal missed or invented. That's when:
+
+- a later shift would have had other signals without it, or
+- a later shift listed an alert as a copy of one of its points.
+
+To take such a shift out, first forget the later ones, newest first. Then run their mboxes again, in
+order, for corrected reports under new numbers. Make sure that you still have those mboxes, as
+forgetting can't be undone.
+
+If `--preview` was left off in mid-shift, and the whole shift was run next, its alerts were listed as
+copies. So each counts once, as long as it has a Message-ID, and there's no need to forget anything.
+
+Once a shift has been forgotten, a runrules from before `--forget` calls that history damaged.
 
 ## Limits
 
@@ -114,7 +140,10 @@ The proofs start from the numbers and the chart that were read from each email.
 - A new shift starts from all the recorded points, and is recorded with all of its own. The shifts
   before it stay as they were.
 - An mbox with the SHA-256 of a recorded one gets that shift's report, and leaves the shifts as they
-  were. So an mbox is only recorded once.
+  were. So an mbox is only recorded once, unless its shift is forgotten.
+- Forgetting a shift leaves it with no point for a later shift to start from, and no mbox is known as
+  its own. Every other shift stays as it was, under its number. A refusal changes no shift.
+- There's a `Forgot` line only once a shift has been taken out and a save has succeeded.
 - A history reads back as it was written.
 - Nothing is written without `--history`, and a preview never completes a save. Any other run has a
   report only once its save has succeeded.
@@ -139,13 +168,18 @@ The proofs don't say that the program always finishes, or never panics or runs o
 - That the command hands each step's result to the next, and its exit codes. Its whole output is
   compared with a plain model's, on generated mbox files.
 - That a history that's cut short or changed is refused, and that a preview leaves it as it was.
-- That the history is as it was or has the whole shift after a kill, a power cut or a failing disk,
-  and that two runs at once act as if one ran after the other.
+- That a shift is refused by `--forget` only for the reasons above, and finding a later shift's copies
+  of its points, which are read from that shift's kept report.
+- That the history is as it was, or has gained or lost the whole shift, after a kill, a power cut or a
+  failing disk, and that two runs at once act as if one ran after the other.
 - Its speed. A file of 100,000 alerts takes about a second. With 100,000 points recorded, an ordinary
   shift takes about 0.3 s and 200 MB, or 0.9 s and 500 MB if every point was in signals. Both grow
-  with the history, which takes about 170 bytes for each point and keeps every report.
+  with the history, which takes about 170 bytes for each point and keeps every report. Forgetting a
+  shift takes up to twice as long as adding one, and half as much memory again.
 
 ## What's checked at run time
 
 A subgroup has at least one measurement and a sigma above zero, and a signal has at least one point.
 Before a shift is added, the recorded points are checked to be in order and to have no copies.
+Before one is forgotten, the points that would be left are checked to give the signals that there
+were, apart from that shift's own. It's proved that no shift is forgotten without passing that check.
