@@ -93,8 +93,8 @@ To take such a shift out, first forget the later ones, newest first. Then run th
 order, for corrected reports under new numbers. Make sure that you still have those mboxes, as
 forgetting can't be undone.
 
-If `--preview` was left off in mid-shift, and the whole shift was run next, its alerts were listed as
-copies. So each counts once, as long as it has a Message-ID, and there's no need to forget anything.
+If `--preview` was left off in mid-shift, and the whole shift was run next, the alerts that both had
+were listed as copies. So each counts once, if it has a Message-ID, and nothing needs forgetting.
 
 Once a shift has been forgotten, a runrules from before `--forget` calls that history damaged.
 
