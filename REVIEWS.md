@@ -78,8 +78,8 @@ This mbox is whole and well formed.
   signal "on the chart from line", of messages 2 and 4. Messages 1 and 3 are said to end in the
   middle of a line.
 
-A date such as `07-Jan-2027 06:00:00 +0000` does it too. The four other forms that I tried, and the
-usual one with `at` and `UTC`, don't. A controller that words its subjects this way is hit every time.
+A date such as `07-Jan-2027 06:00:00 +0000` does it too. Six other ways to write the date didn't. A
+controller that words its subjects this way is hit every time.
 
 ### For the owner to decide
 
