@@ -123,7 +123,11 @@ These can give a wrong answer with no warning.
 
 ## What's proved
 
-The proofs start from the numbers and the chart that were read from each email.
+The proofs start from the numbers and the chart that were read from each email. Each is about one
+step of the work. Passing one step's result on to the next, such as the signals to the report, is
+only tested.
+
+Of the signals:
 
 - A subgroup's total is the exact sum of its measurements. Its mean is beyond a zone boundary exactly
   when it's strictly past it, however many decimal places its numbers have. So a mean on a boundary
@@ -135,27 +139,36 @@ The proofs start from the numbers and the chart that were read from each email.
     rule, which is complete by the last of them.
   - No message is in two signals of the same rule.
   - The signals are in the order of their last points, and then by rule.
-- A shift's signals are just those that end in it, of the signals that its points give together with
-  those of all earlier shifts and any later ones.
+- It doesn't matter where the shifts divide the points. A shift gets just those signals that would
+  end in it if all the shifts' points were in one file.
+
+Of the messages and the report:
+
+- As many messages are counted as were found in the file. Each is either a point or unreadable, and
+  the points are in the order of their messages' numbers. Finding the messages, and giving each its
+  right number, is only tested.
+- No point is a copy of another, in any shift. A copy of a point counts as unreadable, and any other
+  readable alert is a point. Telling whether two alerts are the same is only tested.
+- The report has a heading for each signal, a line below that for each of its points, and a line for
+  each unreadable email. Unless writing fails, all of its lines are printed.
+
+Of the history:
+
 - A new shift starts from all the recorded points, and is recorded with all of its own. The shifts
   before it stay as they were.
 - An mbox with the SHA-256 of a recorded one gets that shift's report, and leaves the shifts as they
   were. So an mbox is only recorded once, unless its shift is forgotten.
-- Forgetting a shift leaves it with no point for a later shift to start from, and no mbox is known as
-  its own. Every other shift stays as it was, under its number. A refusal changes no shift.
-- There's a `Forgot` line only once a shift has been taken out and a save has succeeded.
+- A forgotten shift has no points left, and its mbox is new again. Every other shift stays as it was,
+  under its number. A refusal changes no shift.
 - A history reads back as it was written.
-- Nothing is written without `--history`, and a preview never completes a save. Any other run has a
-  report only once its save has succeeded.
-- Every message that was found in the file is recorded exactly once, as a point or as unreadable, and
-  the points stay in their order. Finding the messages is only tested.
-- No point is a copy of another, in any shift. An alert that's a copy of a point is recorded as unreadable, and
-  leaves the points as they were. Any other readable alert is a point. Telling whether two alerts
-  are the same is only tested, and so is the reason that a copy is listed with.
-- The report has a heading for each signal that it's given, a line below that for each of its points,
-  and a line for each unreadable email. Unless writing fails, all of its lines are printed.
+- No file is written without `--history`. With it, you get a report or `Forgot` only once a save has
+  succeeded, unless it's a preview. A preview never has a save that succeeds.
 
-The proofs don't say that the program always finishes, or never panics or runs out of memory.
+Those rules are proved of the history that the program holds in memory. That the changed history is
+what gets saved in FILE, and that `--forget` takes out the shift that you named, is only tested.
+
+The proofs don't say that a good mbox or history is never refused. Nor do they say that the program
+always finishes, or never panics or runs out of memory.
 
 ## What's only tested
 
@@ -163,10 +176,10 @@ The proofs don't say that the program always finishes, or never panics or runs o
   That includes which chart an email belongs to, and whether it's unreadable.
 - Whether two alerts are the same, and that the signals of a file with copies are those of the file
   without them.
-- What each line of the report says, including the rules' titles, the rounded means and the summary,
-  and that the report has no other lines.
-- That the command hands each step's result to the next, and its exit codes. Its whole output is
-  compared with a plain model's, on generated mbox files.
+- What each line of the report says, including the rules' titles, the rounded means, a copy's reason
+  and the summary, and that the report has no other lines.
+- The command as a whole, and its exit codes. Its output is compared with a plain model's, on
+  generated mbox files.
 - That a history that's cut short or changed is refused, and that a preview leaves it as it was.
 - That a shift is refused by `--forget` only for the reasons above, and finding a later shift's copies
   of its points, which are read from that shift's kept report.
