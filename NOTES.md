@@ -1,16 +1,5 @@
 # Notes
 
-## Open questions
-1. Is it right to refuse `--forget` when a later shift's report depends on that shift? The ticket
-   says that the shift counts as never run, but the later reports are filed and can't change. So
-   rules 1 to 3 and 8 would break, and for now they win. There are two cases.
-   - A later shift would have had other signals. If one of its signals would vanish, that signal's
-     points could be counted again. If one would appear, nobody would ever be told.
-   - A later shift listed an alert as a copy of one of its points, as the whole shift does after a
-     run in mid-shift. That subgroup would drop out of its chart, which can hide a run or invent one.
-
-   The way round is to forget the later shifts first, newest first, and then run their mboxes again.
-
 ## Rules that must always hold
 1. Every signal is real: the subgroups that it names do break its rule.
 2. No signal is missed: whenever subgroups break a rule, I'm told, unless one of them has already
@@ -31,6 +20,8 @@
 11. Once a shift is forgotten, no new signal names any of its points.
 12. I see `Forgot` only once the shift is out. If the command fails or is killed, the history is as
     it was or lacks just that shift.
+13. `--forget` is refused if a later shift would have had other signals without that shift, or
+    listed a copy of one of its points.
 
 ## Other rules
 - An alert is `Name: value` lines, in the text or the header.
