@@ -428,6 +428,23 @@ test "an email with no From, Subject or Message-ID isn't lost in the one before 
   expect_findings(emails, report)
 }
 
+fn from_line(line: Int) -> Text { "From line{line}@plant.example Thu Jan  7 06:00:00 2027\n" }
+
+const high_alert = "\nCenter line: 10\nSigma: 0.1\nMeasurements: 10.25\n\n"
+
+test "a subject with From and a date doesn't split its email" with scenarios {
+  emails = [3, 4].map(line => {
+    "{from_line(line)}From: line{line}@plant.example\n"
+      + "Subject: Alert From Line {line} Thu Jan  7 06:00:00 2027\n"
+      + "Message-ID: <{line}@plant.example>\n{high_alert}"
+  })
+
+  with_tool(() => {
+    expect run_command("-", input: emails.join(""))
+      == CommandResult { stdout: "2 messages: 2 points on 2 charts, 0 unreadable. 0 signals.\n" }
+  })
+}
+
 type Layout = in_text | in_header | in_multipart | not_an_alert
 
 // How an email is set off from the one before it.
