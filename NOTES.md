@@ -69,8 +69,11 @@
   cut off at any line's end, once more mail is appended, even if that's only a copy.
 - A message starts at a `From ` line whose rest has a time and a year, is just an address, is empty
   or starts with a dash. After the first, any other such as `From root` starts one if the file ends
-  in it, or if a header with From, Subject, Message-ID, X-Measurements or Content-Type follows. So
-  does a separator with the usual date that was appended to an unfinished line.
+  in it, or if a header with From, Subject, Message-ID, X-Measurements or Content-Type follows.
+- Inside a line, a separator is `From `, one word and the usual date, which ends the line. It too
+  starts a message if the file ends in it, or if such a header follows.
+- The usual date is written as `Thu Jan  7 06:00:00 2027`, perhaps with an offset such as `+0100`, or
+  as `07-Jan-2027 06:00:00 +0000`.
 - A header field that isn't encoded is read as UTF-8 or Windows-1252, whatever the text's charset.
 - HTML and attachments aren't read.
 - A mean is rounded only for printing, and never onto a boundary that it's beyond.

@@ -44,21 +44,36 @@ fn separators(bytes: [u8]) -> List<Separator> {
 }
 
 // A separator is in the middle of a line if it was appended to a file with no final line break.
-// There it needs its usual date, and mustn't be quoted by a reply or by a field such as
+// There it needs its usual form, and mustn't be quoted by a reply or by a field such as
 // X-Mailbox-Line.
 fn separator_start(line: [u8]) -> Int? {
   if line.strip_prefix("From ") is some(rest) {
     return if rest.trim_start().starts_with(":") { none } else { 0 }
   }
 
-  at = try line.find_last_bytes("From ")
+  at = try final_separator(line)
   lead = line[..at].trim_chars(quote_marks)
   if lead.is_empty() or (lead.starts_with_no_case_ascii("x-") and lead.ends_with(":")) {
     return none
   }
 
-  messages = mbox.parse(line[at..]) catch mbox.FormatError(_) { return none }
-  if messages.any(message => message.received_at is not none) { at } else { none }
+  at
+}
+
+// Where the usual separator that ends this text starts.
+fn final_separator(text: [u8]) -> Size? {
+  last = try text.find_last_bytes("From ")
+  if is_usual_separator(text[last..]) { return last }
+
+  // The sender itself may end in From.
+  earlier = try text[..last].find_last_bytes("From ")
+  if is_usual_separator(text[earlier..]) { earlier } else { none }
+}
+
+// That's "From ", one word and the usual date. The reader's sender is all that's before the date.
+fn is_usual_separator(text: [u8]) -> Bool {
+  messages = mbox.parse(text) catch mbox.FormatError(_) { return false }
+  messages.any(message => message.received_at is not none and message.sender.words().count() == 1)
 }
 
 const quote_marks = ascii_set("> \t")

@@ -11,10 +11,18 @@ test "an email that was hidden gets its own lines and its separator's sender" {
     == ["a@x|Hi", "b@x|{header}\n"]
 }
 
+test "an appended separator's sender may be any one word" {
+  sender = each("-", "MAILER-DAEMON", "From", "xFrom")
+  expect split_text("HiFrom {sender}  Thu Jan  7 06:00:00 2027\nSubject: b\n")
+    == ["a@x|Hi", "{sender}|Subject: b\n"]
+}
+
 test "other lines that have From in them don't start an email" {
   text = each(
     "From : b@x\nSubject: b\n",
     "Subject: From line 3\nFrom: b@x\n",
+    "\u{0}From ThuJan1 0:0:0 0000\nsubject:",
+    "Subject: From b@x Thu Jan  7 06:00:00 2027 again\nFrom: b@x\n",
     "From line 3\n\nSubject: b\n",
     "From line 3\nCenter line: 1\nSubject: b\n",
     "From line 3\nSigma: 1\nMeasurements: 1\n",

@@ -629,7 +629,7 @@ fn emails_in(bytes: [u8]) -> List<List<u8>> {
 }
 
 test "an appended separator starts an email even among junk" with scenarios {
-  junk = "\u{0}From ThuJan1 0:0:0 0000\nsubject:"
+  junk = "\u{0}From a ThuJan1 0:0:0 0000\nsubject:"
   expect emails_in(junk).size == 2
   with_tool(() => {
     expect listed_as_unreadable(run_command("-", input: "{separator}{junk}\n\n").stdout)
