@@ -445,6 +445,45 @@ test "a subject with From and a date doesn't split its email" with scenarios {
   })
 }
 
+fn whole_alert(line: Int) -> Text {
+  "{from_line(line)}From: line{line}@plant.example\nSubject: Alert\n{high_alert}"
+}
+
+fn high_pair(line: Int, first: Int, second: Int) -> Text {
+  "Rule 2: two of three beyond 2 sigma, above the center line, "
+    + "on the chart from line{line}@plant.example\n"
+    + "  message {first}: mean 10.25 (center line 10, sigma 0.1)\n"
+    + "  message {second}: mean 10.25 (center line 10, sigma 0.1)\n\n"
+}
+
+const cut_in_a_line = "the email ends in the middle of a line, so a number may be cut short"
+
+test "an email that's cut off after a field's name is listed" with scenarios {
+  expect_findings(
+    [whole_alert(4), "{from_line(3)}From: line3@plant.example\nX-Mailer: ", whole_alert(4)],
+    "{high_pair(4, 1, 3)}Unreadable emails\n  message 2: {cut_in_a_line}\n\n"
+      + "3 messages: 2 points on 1 chart, 1 unreadable. 1 signal.\n",
+  )
+}
+
+test "so is one that's cut off after an indent or X-Sigma, but X-Mailbox-Line splits nothing"
+    with scenarios {
+  start = "{from_line(3)}From: line3@plant.example\n"
+  emails = [
+    "{start}Received: by mail.plant.example\n\t",
+    whole_alert(4),
+    "{start}X-Sigma: ",
+    whole_alert(4).replace("10.25", "10.0"),
+    "{from_line(4)}X-Mailbox-Line: {whole_alert(4)}",
+  ]
+  expect_findings(
+    emails,
+    "{high_pair(4, 2, 5)}Unreadable emails\n"
+      + "  message 1: {cut_in_a_line}\n  message 3: {cut_in_a_line}\n\n"
+      + "5 messages: 3 points on 1 chart, 2 unreadable. 1 signal.\n",
+  )
+}
+
 type Layout = in_text | in_header | in_multipart | not_an_alert
 
 // How an email is set off from the one before it.
