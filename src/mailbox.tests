@@ -60,3 +60,66 @@ test "a good email is one point on its sender's chart, whatever it says short of
     and point.chart.sender == "a@x"
     and point.subgroup.total.text() == "10.25"
 }
+
+// What an email may have below its From field.
+table Extra    | lines: Str {
+  x_field      | "X-Mailer: SPC 4\n"
+  folded       | "Received: by x\n\tfor y\n"
+  id           | "Message-ID: <1@x> (new)\n"
+  mention      | "Subject: From Line 3 at six\n"
+  alert_field  | "X-Sigma: 0.1\n"
+  mailbox_line | "X-Mailbox-Line: From old@x Thu Jan  7 05:00:00 2027\n"
+  folded_line  | "x-mailbox-line:\n From old@x Thu Jan  7 05:00:00 2027\n"
+}
+
+table Body  | lines: Str {
+  plain     | "\nCenter line: 10\n  Sigma: 0.1\nMeasurements: 10.25\n"
+  quoting   | "\n> Hi\n>From me\nCenter line: 10\nSigma: 0.1\nMeasurements: 10.25\n"
+  in_header | "X-Center-Line: 10\nSigma: 0.1\nX-Measurements: 10.25\n\n"
+  multipart | "Content-Type: multipart/mixed; boundary=b\n\n--b\n\n Center line: 10\nSigma: 0.1\nMeasurements: 10.25\n--b--\n"
+}
+
+type Extras = List<Extra> where it.size <= 3
+data Email { date: Date, extras: Extras, body: Body }
+
+fn Email.text(self) -> Text {
+  "From cut@x {@date.text}\nFrom: cut@x\n{@extras.map(extra => extra.lines).join("")}{@body.lines}\n"
+}
+
+// README.md's limits: after these, a separator is only quoted.
+fn ends_in_quotation(text: Str) -> Bool {
+  line = text.cut_last('\n').1 else text
+  (line.has('>') and line.trim_chars(ascii_set("> ")).is_empty())
+    or (not line.is_empty() and text.trim_end().lower_ascii().ends_with("x-mailbox-line:"))
+}
+
+// What's above the email that gets cut. An unfinished line hides its separator from the reader.
+table Before | text: Str {
+  nothing    | ""
+  whole      | "From first@x Thu Jan  7 05:00:00 2027\n\nCenter line: 1\nSigma: 1\nMeasurements: 1\n\n"
+  unfinished | "From first@x Thu Jan  7 05:00:00 2027\nSubject: Al"
+}
+
+// It has no From field, so its chart shows whose separator it got.
+fn next_alert(date: Date) -> Text {
+  "From next@x {date.text}\nDate: today\nSubject: Next\n\n{limits}Measurements: 9.75\n\n"
+}
+
+test "wherever an email was cut off, appending mail changes neither it nor that mail" (
+  before: Before,
+  email: Email,
+  next_date: Date,
+  has_crlf: Bool,
+) {
+  start = with_line_ends(before.text, has_crlf)
+  text = with_line_ends(email.text(), has_crlf)
+  next = with_line_ends(next_alert(next_date), has_crlf)
+  alone = outcomes(next)
+  expect alone is [:point(_)]
+
+  for size in text.find_or_end('\n') + 1..=text.size {
+    if ends_in_quotation(text[..size]) { continue }
+    cut = start + text[..size]
+    expect outcomes(cut + next) == outcomes(cut) + alone
+  }
+}
