@@ -22,6 +22,8 @@
     it was or lacks just that shift.
 13. `--forget` is refused if a later shift would have had other signals without that shift, or
     listed a copy of one of its points.
+14. When mail is appended to a cut-off email, that email is still counted and the next is read as it
+    would be alone, within README.md's limits.
 
 ## Other rules
 - An alert is `Name: value` lines, in the text or the header.
@@ -71,7 +73,8 @@
   or starts with a dash. After the first, any other such as `From root` starts one if the file ends
   in it, or if a header with From, Subject, Message-ID, X-Measurements or Content-Type follows.
 - Inside a line, a separator is `From `, one word and the usual date, which ends the line. It too
-  starts a message if the file ends in it, or if such a header follows.
+  starts a message if the file ends in it, or if such a header follows. It doesn't if its line has
+  only `>` marks before it, or if it's the whole value of `X-Mailbox-Line`, folded or not.
 - The usual date is written as `Thu Jan  7 06:00:00 2027`, perhaps with an offset such as `+0100`, or
   as `07-Jan-2027 06:00:00 +0000`.
 - A header field that isn't encoded is read as UTF-8 or Windows-1252, whatever the text's charset.

@@ -23,41 +23,57 @@ data Separator { start: Size, end: Size }
 // Prose can begin with "From " too. So a separator has to lead to an email's header, unless the
 // file was cut off in it.
 fn separators(bytes: [u8]) -> List<Separator> {
-  var found = List<Separator>(), candidate: Separator? = none, offset = 0
+  var found = List<Separator>(), offset = 0, above = bytes[..0]
   for line in bytes.split_inclusive('\n') {
-    if separator_start(line) is some(at) {
-      separator = Separator { start: offset + at, end: offset + line.size }
-      if line.ends_with("\n") { candidate = separator } else { found.push(separator) }
-    } else if candidate is some(separator) {
-      if identifies_email(line) {
-        found.push(separator)
-        candidate = none
-      } else if not is_header_line(line) {
-        candidate = none
-      }
+    end = offset + line.size
+    if separator_start(line, above) is some(at)
+        and (not line.ends_with("\n") or starts_with_header(bytes[end..])) {
+      found.push(Separator { start: offset + at, end })
     }
 
-    offset += line.size
+    offset = end
+    above = line
   }
 
   found
 }
 
+// The header ends at the next separator, though the field that was cut off there still counts.
+fn starts_with_header(bytes: [u8]) -> Bool {
+  var above = bytes[..0]
+  for line in bytes.split_inclusive('\n') {
+    if identifies_email(line) { return true }
+    if not is_header_line(line) or separator_start(line, above) is not none { return false }
+    above = line
+  }
+
+  false
+}
+
 // A separator is in the middle of a line if it was appended to a file with no final line break.
-// There it needs its usual form, and mustn't be quoted by a reply or by a field such as
-// X-Mailbox-Line.
-fn separator_start(line: [u8]) -> Int? {
+fn separator_start(line: [u8], above: [u8]) -> Size? {
   if line.strip_prefix("From ") is some(rest) {
     return if rest.trim_start().starts_with(":") { none } else { 0 }
   }
 
   at = try final_separator(line)
-  lead = line[..at].trim_chars(quote_marks)
-  if lead.is_empty() or (lead.starts_with_no_case_ascii("x-") and lead.ends_with(":")) {
-    return none
-  }
+  if is_quotation(line[..at], above) { none } else { at }
+}
 
-  at
+// Whether a separator is only quoted, by a reply or by X-Mailbox-Line, if it has `lead` before it
+// in its line. That field may be folded, so that its name is on the line above.
+fn is_quotation(lead: [u8], above: [u8]) -> Bool {
+  words = lead.trim_start_chars(quote_marks)
+  if not words.is_empty() { return is_mailbox_line_name(words) }
+  lead.has('>') or is_mailbox_line_name(above)
+}
+
+const quote_marks = ascii_set("> \t")
+
+fn is_mailbox_line_name(text: [u8]) -> Bool {
+  text.cut(':') is (name, some(value))
+    and name.trim_end().equals_no_case_ascii("x-mailbox-line")
+    and value.trim().is_empty()
 }
 
 // Where the usual separator that ends this text starts.
@@ -75,8 +91,6 @@ fn is_usual_separator(text: [u8]) -> Bool {
   messages = mbox.parse(text) catch mbox.FormatError(_) { return false }
   messages.any(message => message.received_at is not none and message.sender.words().count() == 1)
 }
-
-const quote_marks = ascii_set("> \t")
 
 // A bare Measurements isn't among these, since an alert's text may have it right below prose.
 fn identifies_email(line: [u8]) -> Bool {

@@ -17,6 +17,20 @@ test "an appended separator's sender may be any one word" {
     == ["a@x|Hi", "{sender}|Subject: b\n"]
 }
 
+test "a separator inside a line is only quoted after > marks, or as all of X-Mailbox-Line" {
+  rest = "From b@x Thu Jan  7 06:00:00 2027\nSubject: b\n"
+  quoting = each("> ", " >\t> ", "X-Mailbox-Line: ", "x-mailbox-line :", "X-Mailbox-Line: \r\n\t")
+  expect split_text(quoting + rest) == ["a@x|{quoting}{rest}"]
+
+  cut = each("To: <a@x>", "> Hi ", "X-Mailbox-Line: >", "X-Mailbox-Line: a\n ", "X-Mailbox-Lines: ")
+  expect split_text(cut + rest) == ["a@x|{cut}", "b@x|Subject: b\n"]
+}
+
+test "an email is found even if the one field that marks its header was cut off" {
+  expect split_text("Hi\nFrom root\nSubject: AlFrom b@x Thu Jan  7 06:00:00 2027\nSubject: b\n")
+    == ["a@x|Hi\n", "root|Subject: Al", "b@x|Subject: b\n"]
+}
+
 test "other lines that have From in them don't start an email" {
   text = each(
     "From : b@x\nSubject: b\n",
