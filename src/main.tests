@@ -484,6 +484,27 @@ test "so is one that's cut off after an indent or X-Sigma, but X-Mailbox-Line sp
   )
 }
 
+const no_text = "the email has no plain text, and no measurements in its header"
+
+fn alert_without_from(line: Int) -> Text { "{from_line(line)}Subject: Alert\n{high_alert}" }
+
+test "an email that's cut off in its separator is listed, and the next keeps its sender"
+    with scenarios {
+  expect_findings(
+    [alert_without_from(3), "From line3@pla", alert_without_from(3)],
+    "{high_pair(3, 1, 3)}Unreadable emails\n  message 2: {no_text}\n\n"
+      + "3 messages: 2 points on 1 chart, 1 unreadable. 1 signal.\n",
+  )
+}
+
+test "that holds at either end of the separator, and in the first email" with scenarios {
+  expect_findings(
+    [from_line(3).trim_end(), alert_without_from(4), "From ", whole_alert(4)],
+    "{high_pair(4, 2, 4)}Unreadable emails\n  message 1: {no_text}\n  message 3: {no_text}\n\n"
+      + "4 messages: 2 points on 1 chart, 2 unreadable. 1 signal.\n",
+  )
+}
+
 type Layout = in_text | in_header | in_multipart | not_an_alert
 
 // How an email is set off from the one before it.
