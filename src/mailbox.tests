@@ -123,3 +123,23 @@ test "wherever an email was cut off, appending mail changes neither it nor that 
     expect outcomes(cut + next) == outcomes(cut) + alone
   }
 }
+
+type WholeSeparators = Int where 0 <= it <= 2
+
+// Several saves in a row may have stopped at the end of their dates.
+test "an email that was cut off in its separator is listed, and the next is read as if alone" (
+  date: Date,
+  whole_separators: WholeSeparators,
+  next_date: Date,
+  has_crlf: Bool,
+) {
+  start = with_line_ends(each(Before.nothing, Before.whole).text, has_crlf)
+  separator = "From {each("cut@x", "-", "root")} {date.text}"
+  next = with_line_ends(next_alert(next_date), has_crlf)
+  expected =
+    outcomes(start) + outcomes("From cut@x\n".repeat(1 + whole_separators)) + outcomes(next)
+  for size in "From ".size..=separator.size {
+    expect outcomes(start + separator[..size] + separator.repeat(whole_separators) + next)
+      == expected
+  }
+}
