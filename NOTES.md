@@ -75,6 +75,8 @@
 - Inside a line, a separator is `From `, one word and the usual date, which ends the line. It too
   starts a message if the file ends in it, or if such a header follows. It doesn't if its line has
   only `>` marks before it, or if it's the whole value of `X-Mailbox-Line`, folded or not.
+- An email that was cut off in its separator, anywhere from the space after `From`, is listed as
+  having no plain text once more mail is appended, even if it's the file's first.
 - The usual date is written as `Thu Jan  7 06:00:00 2027`, perhaps with an offset such as `+0100`, or
   as `07-Jan-2027 06:00:00 +0000`.
 - A header field that isn't encoded is read as UTF-8 or Windows-1252, whatever the text's charset.

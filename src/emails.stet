@@ -7,10 +7,12 @@ import extra/mbox
 pub fn split(message: mbox.Message) -> List<mbox.Message> {
   claim result.size > 0
 
-  var emails = List<mbox.Message>(), sender = message.sender, start = 0
+  var senders = senders_above(message)
+  var sender = senders.pop() else panic("the message has a separator"), start = 0
+  var emails = senders.map(cut_off => mbox.Message { bytes: [], sender: cut_off })
   for separator in separators(message.bytes) {
     emails.push(mbox.Message { bytes: unquoted(message.bytes[start..separator.start]), sender })
-    sender = message.bytes[separator.start..separator.end].words().get(1)?.utf8_lossy() else ""
+    sender = separator.sender
     start = separator.end
   }
 
@@ -18,21 +20,35 @@ pub fn split(message: mbox.Message) -> List<mbox.Message> {
   emails
 }
 
-data Separator { start: Size, end: Size }
+// Returns the sender of each separator in the line that the reader took for this message's. There
+// are several if emails were cut off in theirs. The reader calls all that's before the last date
+// the sender, so that gives the line back, and any usual date will do to finish it.
+fn senders_above(message: mbox.Message) -> List<Text> {
+  if message.received_at is not none and message.sender.contains("From ") {
+    found = separators_in("From {message.sender} Thu Jan  1 00:00:00 1970", above: "")
+    if found.any(separator => separator.start > 0)
+        and (message.bytes.is_empty() or starts_with_header(message.bytes)) {
+      return found.map(separator => separator.sender)
+    }
+  }
+
+  [message.sender]
+}
+
+data Separator { start: Size, end: Size, sender: Text }
 
 // Prose can begin with "From " too. So a separator has to lead to an email's header, unless the
 // file was cut off in it.
 fn separators(bytes: [u8]) -> List<Separator> {
   var found = List<Separator>(), offset = 0, above = bytes[..0]
   for line in bytes.split_inclusive('\n') {
-    end = offset + line.size
-    if separator_start(line, above) is some(at)
-        and (not line.ends_with("\n") or starts_with_header(bytes[end..])) {
-      found.push(Separator { start: offset + at, end })
-    }
-
-    offset = end
+    in_line = separators_in(line, above, offset)
+    offset += line.size
     above = line
+    if not in_line.is_empty()
+        and (not line.ends_with("\n") or starts_with_header(bytes[offset..])) {
+      found.append(in_line)
+    }
   }
 
   found
@@ -43,7 +59,7 @@ fn starts_with_header(bytes: [u8]) -> Bool {
   var above = bytes[..0]
   for line in bytes.split_inclusive('\n') {
     if identifies_email(line) { return true }
-    if not is_header_line(line) or separator_start(line, above) is not none { return false }
+    if not is_header_line(line) or not separators_in(line, above).is_empty() { return false }
     above = line
   }
 
@@ -51,13 +67,24 @@ fn starts_with_header(bytes: [u8]) -> Bool {
 }
 
 // A separator is in the middle of a line if it was appended to a file with no final line break.
-fn separator_start(line: [u8], above: [u8]) -> Size? {
-  if line.strip_prefix("From ") is some(rest) {
-    return if rest.trim_start().starts_with(":") { none } else { 0 }
+// What's before it is read as the end of that file would be, so it may end in a separator too.
+fn separators_in(line: [u8], above: [u8], offset: Size = 0) -> List<Separator> {
+  var found = List<Separator>(), end = line.size
+  while last_separator_start(line[..end], above) is some(start) {
+    sender = line[start..end].words().get(1)?.utf8_lossy() else ""
+    found.push(Separator { start: offset + start, end: offset + end, sender })
+    end = start
   }
 
-  at = try final_separator(line)
-  if is_quotation(line[..at], above) { none } else { at }
+  found.reverse()
+  found
+}
+
+fn last_separator_start(line: [u8], above: [u8]) -> Size? {
+  if usual_separator_start(line) is some(at) and not is_quotation(line[..at], above) { return at }
+
+  rest = try line.strip_prefix("From ")
+  if rest.trim_start().starts_with(":") { none } else { 0 }
 }
 
 // Whether a separator is only quoted, by a reply or by X-Mailbox-Line, if it has `lead` before it
@@ -77,7 +104,7 @@ fn is_mailbox_line_name(text: [u8]) -> Bool {
 }
 
 // Where the usual separator that ends this text starts.
-fn final_separator(text: [u8]) -> Size? {
+fn usual_separator_start(text: [u8]) -> Size? {
   last = try text.find_last_bytes("From ")
   if is_usual_separator(text[last..]) { return last }
 

@@ -143,3 +143,22 @@ test "an email that was cut off in its separator is listed, and the next is read
       == expected
   }
 }
+
+test "a separator that was cut off at its very end is found in an unfinished line too" {
+  has_crlf = each(false, true)
+  cut = with_line_ends(each(Before.whole, Before.unfinished).text, has_crlf)
+    + "From cut@x {Date.asctime.text}{each("", "\r")}"
+  next = with_line_ends(next_alert(:asctime), has_crlf)
+  expect outcomes(cut).size == 2
+  expect outcomes(cut + next) == outcomes(cut) + outcomes(next)
+}
+
+test "a From field with a space before its colon isn't taken for a separator that was cut off" {
+  next = next_alert(:asctime)
+  expect outcomes("From cut@x\nFrom : cu{next}") is [:unreadable(_), last]
+    and outcomes(next) == [last]
+}
+
+test "a separator inside a separator needs a header below it, like any other" {
+  expect outcomes("From cut@{next_alert(:asctime).replace("Subject: Next\n", "")}").size == 1
+}
