@@ -505,6 +505,50 @@ test "that holds at either end of the separator, and in the first email" with sc
   )
 }
 
+fn quoted_printable_alert(charset: Str, lines: Str) -> Text {
+  "{from_line(3)}From: line3@plant.example\nContent-Type: text/plain; charset={charset}\n"
+    + "Content-Transfer-Encoding: quoted-printable\n\n{lines}{high_alert}"
+}
+
+test "two charts' names that aren't valid in their charset don't become one" with scenarios {
+  emails = ["utf-8", "windows-1251"].flat_map(charset => {
+    ["=C4=EB=E8=ED=E0", "=CC=E0=F1=F1=E0"].map(
+      name => quoted_printable_alert(charset, "Chart: {name}")
+    )
+  })
+
+  report = """
+    Unreadable emails
+      message 1: Chart has a damaged encoding
+      message 2: Chart has a damaged encoding
+
+    4 messages: 2 points on 2 charts, 2 unreadable. 0 signals.
+
+    """
+  expect_findings(emails, report)
+}
+
+test "a bad byte matters in a chart's name in the header, and not on some other line"
+    with scenarios {
+  emails = [
+    quoted_printable_alert("utf-8", "Chart: L=C3=A4nge\nTaken at 20 =B0C"),
+    "{from_line(3)}From: line3@plant.example\nX-Chart: =?utf-8?Q?L=E4nge?=\n{high_alert}",
+    quoted_printable_alert("utf-8", "Chart: L=C3=A4nge"),
+  ]
+  report = """
+    Rule 2: two of three beyond 2 sigma, above the center line, on Länge from line3@plant.example
+      message 1: mean 10.25 (center line 10, sigma 0.1)
+      message 3: mean 10.25 (center line 10, sigma 0.1)
+
+    Unreadable emails
+      message 2: Chart has a damaged encoding
+
+    3 messages: 2 points on 1 chart, 1 unreadable. 1 signal.
+
+    """
+  expect_findings(emails, report)
+}
+
 type Layout = in_text | in_header | in_multipart | not_an_alert
 
 // How an email is set off from the one before it.
