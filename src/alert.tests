@@ -239,3 +239,44 @@ test "a list with bare commas is read whole, unless a comma may be part of a num
     expect summary(email) == "{items.sum(item => Int(item.value))}/{items.size}"
   }
 }
+
+// The ways to send a chart's name, all of which say that it's UTF-8.
+type Carrier = raw_text | base64_text | q_word | b_word
+
+fn email_with_chart(name: [u8], carrier: Carrier, header: Str = "") -> List<u8> {
+  start = "{header}Content-Type: text/plain; charset=utf-8\n"
+  text = concat(["Chart: ", name, "\n", body])
+  match carrier {
+    :raw_text => concat([start, "\n", text])
+    :base64_text => concat([start, "Content-Transfer-Encoding: base64\n\n{codec.base64(text)}\n"])
+    :q_word => {
+      escapes = name.map(byte => "={byte.hex(2)}").join("")
+      concat([start, "X-Chart: =?utf-8?Q?{escapes}?=\n\n{body}"])
+    }
+    :b_word => concat([start, "X-Chart: =?utf-8?B?{codec.base64(name)}?=\n\n{body}"])
+  }
+}
+
+// Some runs of these are UTF-8, and most aren't.
+table NameByte | byte: u8 {
+  letter       | 'a'
+  lead         | 0xC3
+  long_lead    | 0xE4
+  follower     | 0xA4
+  never_valid  | 0xFF
+}
+
+type NameBytes = List<NameByte> where 1 <= it.size <= 4
+
+test "a point's chart has just the name that was sent, or else the email is unreadable" (
+  parts: NameBytes,
+  carrier: Carrier,
+) {
+  name = parts.map(part => part.byte)
+  email = email_with_chart(name, carrier)
+  if name.utf8() is some(sent) {
+    expect outcome_of(email) is :point(alert) and alert.chart.name == sent
+  } else {
+    expect summary(email) == "Chart has a damaged encoding"
+  }
+}
