@@ -80,6 +80,8 @@
 - The usual date is written as `Thu Jan  7 06:00:00 2027`, perhaps with an offset such as `+0100`, or
   as `07-Jan-2027 06:00:00 +0000`.
 - A header field that isn't encoded is read as UTF-8 or Windows-1252, whatever the text's charset.
+- An email is unreadable if its chart's name has U+FFFD in it once it's decoded, even if that's what
+  was sent. Such a chart in an old history keeps its points, and gets no more.
 - HTML and attachments aren't read.
 - A mean is rounded only for printing, and never onto a boundary that it's beyond.
 - With `--history`, each run's mbox is recorded as the next shift, even if it has no points. A chart's

@@ -134,7 +134,8 @@ fn plain_text(email: mime.Part) -> Text {
     if part.headers.content_type() != "text/plain" { continue }
 
     // A damaged transfer encoding could drop digits, so it fails. A wrong charset can't, and often
-    // spoils only a sign such as ° on some other line.
+    // spoils only a sign such as ° on some other line. `Fields` refuses a chart's name that it
+    // spoils.
     _ = part.decoded_body_strict()
     decoded = part.text_lossy()
     body = decoded.trim_prefix("\u{FEFF}")

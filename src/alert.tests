@@ -280,3 +280,9 @@ test "a point's chart has just the name that was sent, or else the email is unre
     expect summary(email) == "Chart has a damaged encoding"
   }
 }
+
+test "a damaged name is the reason even if the header has it whole, and a damaged label is read" {
+  expect summary(email_with_chart([0xFF], :raw_text, header: "X-Chart: Bore\n"))
+    == "Chart has a damaged encoding"
+  expect summary("X-Subgroup: =?utf-8?Q?7=FF?=\n\n{body}") == "20.35/2"
+}

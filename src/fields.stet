@@ -25,6 +25,7 @@ fn field_named(name: Str) -> Field? {
 
 pub type FieldError =
   | missing(Field)
+  | damaged(Field)
   | repeated(Field)
   | conflicting(Field)
   | not_a_number(Field, Text)
@@ -35,6 +36,7 @@ pub type FieldError =
 pub fn FieldError.reason(self) -> Text {
   match self {
     :missing(field) => "no value for {field.title}"
+    :damaged(field) => "{field.title} has a damaged encoding"
     :repeated(field) => "{field.title} is given more than once"
     :conflicting(field) => "the header and the text disagree about {field.title}"
     :not_a_number(field, text) => "{field.title} has \"{text}\" where a number should be"
@@ -125,6 +127,8 @@ fn is_only_numbers(text: Str) -> Bool {
 }
 
 fn Fields.add(edit self, field: Field, value: Str) {
+  // U+FFFD stands for any bytes that couldn't be decoded, so it could make two charts' names alike.
+  if field is :chart and value.contains("\u{FFFD}") { fail FieldError.damaged(field) }
   if @values.has(field) { fail FieldError.repeated(field) }
   @values[field] = if field is :measurements { list_on_one_line(value) } else { on_one_line(value) }
 }

@@ -162,6 +162,21 @@ test "a history that the first version wrote is written back byte for byte" {
   expect History.decode(saved(first_version)).encode() == saved(first_version)
 }
 
+// This has one point, on a chart from a@x that's named U+FFFD.
+const with_damaged_chart =
+  "cnVucnVsZXMgaGlzdG9yeQqBpsihA3opUC1T21ggOJLsFhvWQcm35ixjJGXeGsUqLxVyyTO6Xhr65/ZyKJ2Cb0XY"
+    + "xwBhWDcxIG1lc3NhZ2U6IDEgcG9pbnQgb24gMSBjaGFydCwgMCB1bnJlYWRhYmxlLiAwIHNpZ25hbHMuoQI67yr6"
+    + "hZ0A4gZTd5XQauHggt8wOnRD77+9Q2FAeOCEow/KZC2WReSCLC+EbQBBMYIsL4RtAEEwgiwvhG0BQjI1AeCCFixG"
+    + "xwEBEN67esF0Zbl9J+HNeTh1bEeC84zJW3y31hW2l1ePCdY="
+
+test "a history that has a chart with a damaged name still opens" {
+  var history = History.decode(saved(with_damaged_chart))
+  expect history.shifts[0].points[0].alert.chart.name == "\u{FFFD}"
+  expect printed(history.run(alert("a", "2.5")))
+    == "1 message: 1 point on 1 chart, 0 unreadable. 0 signals.\n"
+  expect history.forget(1) == 1
+}
+
 fn history_of(files: [Text]) -> History {
   var history = History.new()
   for file in files { _ = history.run(file) }
