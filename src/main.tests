@@ -549,6 +549,33 @@ test "a bad byte matters in a chart's name in the header, and not on some other 
   expect_findings(emails, report)
 }
 
+fn header_alert(sigma: Str, measurements: Str, subject_line: Str = "") -> Text {
+  "{from_line(3)}From: line3@plant.example\n{subject_line}X-Center-Line: 10\nX-Sigma: {sigma}\n"
+    + "X-Measurements: =?utf-8?B?{measurements}?=\n\nAlert\n\n"
+}
+
+test "damaged Base64 in an alert's header field makes it unreadable" with scenarios {
+  emails = [
+    header_alert("0.1", "MTAuMCAxMC4wI"),
+    header_alert("0.1", "MTAuMCAxMC4wIDEwLjkgMTAu*Q=="),
+    header_alert("=?utf-8?B?MC4xM?=", "MTAuMCAxMC4wIDEwLjkgMTAuOQ=="),
+    header_alert("0.1", "MTAuMCAxMC4wIDEwLjkgMTAuOQ", "Subject: =?utf-8?B?QWxlcnQhI?=\n"),
+  ]
+  report = """
+    Rule 1: one point beyond 3 sigma, above the center line, on the chart from line3@plant.example
+      message 4: mean 10.45 (center line 10, sigma 0.1)
+
+    Unreadable emails
+      message 1: Measurements has a damaged encoding
+      message 2: Measurements has a damaged encoding
+      message 3: Sigma has a damaged encoding
+
+    4 messages: 1 point on 1 chart, 3 unreadable. 1 signal.
+
+    """
+  expect_findings(emails, report)
+}
+
 type Layout = in_text | in_header | in_multipart | not_an_alert
 
 // How an email is set off from the one before it.
