@@ -286,3 +286,68 @@ test "a damaged name is the reason even if the header has it whole, and a damage
     == "Chart has a damaged encoding"
   expect summary("X-Subgroup: =?utf-8?Q?7=FF?=\n\n{body}") == "20.35/2"
 }
+
+table HeaderField | name: Str        | title: Str     | value: Str {
+  measurements    | "X-Measurements" | "Measurements" | "10.0 10.0 10.9 10.9"
+  center_line     | "centre_line"    | "Center line"  | "10.05"
+  sigma           | "X-SIGMA"        | "Sigma"        | "0.1255"
+  subgroup        | "X-Subgroup"     | "Subgroup"     | "1041"
+  chart           | "Chart"          | "Chart"        | "Bore >>>???"
+}
+
+// The outcome of an alert that's all in its header, with this value for one field.
+fn outcome_with(field: HeaderField, value: Str) -> Outcome {
+  lines = HeaderField.all.map(it => "{it.name}: {if it == field { value } else { it.value }}\n")
+  outcome_of("{lines.join("")}\nAlert\n")
+}
+
+fn damaged(field: HeaderField) -> Outcome {
+  :unreadable(Unreadable { subject: none, reason: "{field.title} has a damaged encoding" })
+}
+
+// What may come before a word's Base64. None of it adds anything to the value.
+table WordStart | text: Str {
+  usual         | "=?utf-8?B?"
+  lower_case    | "=?ISO-8859-1*en?b?"
+  second_word   | "=?utf-8?Q??=\n =?utf-8?B?"
+}
+
+test "Base64 that's cut short is damaged, unless a shorter value would have been sent that way" (
+  field: HeaderField,
+  start: WordStart,
+) {
+  whole = codec.base64(field.value)
+  for size in 0..=whole.size {
+    left = whole[..size]
+    sent = List.filled_by(field.value.size + 1, end => copy field.value[..end]).filter(value => {
+      padded = codec.base64(value)
+      [padded[..], padded.trim_suffix("="), padded.trim_suffix("==")].has(left)
+    })
+
+    expected = if sent is [value] { outcome_with(field, value) } else { damaged(field) }
+    expect outcome_with(field, "{start.text}{left}?=") == expected
+  }
+}
+
+test "a character that isn't Base64's is damage, wherever it is in whichever field" (
+  field: HeaderField,
+  start: WordStart,
+  replaces: Bool,
+) {
+  stray = each("*", "-", "_", "?", " ", "\n\t", "\u{E4}")
+  whole = codec.base64(field.value)
+  for at in 0..whole.trim_end_chars("=").size {
+    spoiled = whole[..at] + stray + whole[if replaces { at + 1 } else { at }..]
+    expect outcome_with(field, "{start.text}{spoiled}?=") == damaged(field)
+  }
+}
+
+test "a chart's name that has lost a piece of its encoded word doesn't start a chart of its own" {
+  word = each("=?utf-8?B?TMOkbmdl?=", "=?utf-8?Q?L=C3=A4nge?=")
+  expect outcome_with(:chart, word) == outcome_with(:chart, "L\u{E4}nge")
+  for size in "=?utf-8?B?".size..word.size {
+    expect outcome_with(:chart, word[..size]) == damaged(:chart)
+  }
+
+  expect outcome_with(:chart, "=?utf-8?Q?L{each("=", "=C", "=Z3=A4", "?")}x?=") == damaged(:chart)
+}
