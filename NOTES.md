@@ -24,6 +24,7 @@
     listed a copy of one of its points.
 14. When mail is appended to a cut-off email, that email is still counted and the next is read as it
     would be alone, within README.md's limits.
+15. A damaged encoding that can be seen never changes a mean, or puts a point on another chart.
 
 ## Other rules
 - An alert is `Name: value` lines, in the text or the header.
@@ -82,6 +83,10 @@
 - A header field that isn't encoded is read as UTF-8 or Windows-1252, whatever the text's charset.
 - An email is unreadable if its chart's name has U+FFFD in it once it's decoded, even if that's what
   was sent. Such a chart in an old history keeps its points, and gets no more.
+- An email is unreadable if any of an alert's five fields has Base64 in the header that no encoder
+  would write, apart from missing padding. That includes a space or a fold inside an encoded word, a
+  word with no `?=` at its end, and a last character that holds part of a lost byte.
+- So is one whose chart's name is a `Q` encoded word that has no end, or an `=` without two hex digits.
 - HTML and attachments aren't read.
 - A mean is rounded only for printing, and never onto a boundary that it's beyond.
 - With `--history`, each run's mbox is recorded as the next shift, even if it has no points. A chart's

@@ -1,7 +1,8 @@
 // Reads one email as a controller's alert.
 import extra/mbox
 import extra/mime
-import ./fields { FieldError, Fields }
+import ./encoded_words
+import ./fields { FieldError, Fields, header_field_named }
 import ./number { Fraction }
 import ./zones { Subgroup }
 
@@ -85,6 +86,7 @@ fn read_alert(
   }
 
   header_fields = email.headers.fields()
+  for field in header_fields { refuse_damaged_encoding(field) }
   header = header_fields.map(field => (field.name, header_text(field)))
   var fields = Fields.of_header(header)
   text = plain_text(email)
@@ -98,6 +100,17 @@ fn read_alert(
     subgroup: fields.subgroup(),
     message_id: message_id(header_fields),
     subject: email.headers.get_text("subject"),
+  }
+}
+
+// Damaged Base64 loses bytes as it's decoded. A damaged Q word loses none, and what's left of it is
+// never a number, but it would be another chart's name.
+fn refuse_damaged_encoding(stored: mime.Field) {
+  if not stored.value.contains("=?") { return }
+  field = header_field_named(stored.name) else return
+  if encoded_words.has_damaged_base64(stored.value)
+      or (field is :chart and encoded_words.has_damaged_q(stored.value)) {
+    fail FieldError.damaged(field)
   }
 }
 

@@ -336,7 +336,7 @@ test "a character that isn't Base64's is damage, wherever it is in whichever fie
 ) {
   stray = each("*", "-", "_", "?", " ", "\n\t", "\u{E4}")
   whole = codec.base64(field.value)
-  for at in 0..whole.trim_end_chars("=").size {
+  for at in 0..whole.size {
     spoiled = whole[..at] + stray + whole[if replaces { at + 1 } else { at }..]
     expect outcome_with(field, "{start.text}{spoiled}?=") == damaged(field)
   }
@@ -350,4 +350,21 @@ test "a chart's name that has lost a piece of its encoded word doesn't start a c
   }
 
   expect outcome_with(:chart, "=?utf-8?Q?L{each("=", "=C", "=Z3=A4", "?")}x?=") == damaged(:chart)
+}
+
+test "Base64's padding may be missing, but not too long or in the middle" {
+  expect outcome_with(:sigma, "=?utf-8?B?{each("MC4xMg==", "MC4xMg=", "MC4xMg")}?=")
+    == outcome_with(:sigma, "0.12")
+  expect outcome_with(:sigma, "=?utf-8?B?{each("MC4xMg===", "MC4x=", "MC4x====", "MQ==MQ==")}?=")
+    == damaged(:sigma)
+}
+
+test "what only looks like part of an encoded word isn't damage" {
+  name = each("a=?b", "Bore?B?1", "=?utf-8?B?YQ==?= or?b?c", "=?utf-8?q?=c3=a4_b?==?utf-8?B?YQ?=")
+  expect outcome_with(:chart, name) is :point(_)
+}
+
+test "damage doesn't matter in a field that isn't an alert's" {
+  name = each("Subject", "X-Mailer", "X-Chart-Title")
+  expect summary("{name}: =?utf-8?B?QWxlcnQhI?=\n\n{body}") == "20.35/2"
 }

@@ -23,6 +23,9 @@ fn field_named(name: Str) -> Field? {
   }
 }
 
+// In a header, a name may have X- before it.
+pub fn header_field_named(name: Str) -> Field? { field_named(name.lower_ascii().trim_prefix("x-")) }
+
 pub type FieldError =
   | missing(Field)
   | damaged(Field)
@@ -65,11 +68,11 @@ pub fn Fields.of_text(text: Str) -> Fields {
   fields
 }
 
-// Reads the fields in an email's header, where a name may have X- before it.
+// Reads the fields in an email's header.
 pub fn Fields.of_header(header: [(Str, Text)]) -> Fields {
   var fields = Fields { values: Map() }
   for (name, value) in header {
-    if field_named(name.lower_ascii().trim_prefix("x-")) is some(field) { fields.add(field, value) }
+    if header_field_named(name) is some(field) { fields.add(field, value) }
   }
 
   fields
