@@ -57,7 +57,9 @@ fn separators(bytes: [u8]) -> List<Separator> {
 // The header ends at the next separator, though the field that was cut off there still counts.
 fn starts_with_header(bytes: [u8]) -> Bool {
   var above = bytes[..0]
-  for line in bytes.split_inclusive('\n') {
+
+  // Unlike split_inclusive, this goes no further than it's asked to.
+  for line in bytes.split('\n') {
     if identifies_email(line) { return true }
     if not is_header_line(line) or not separators_in(line, above).is_empty() { return false }
     above = line
@@ -98,9 +100,8 @@ fn is_quotation(lead: [u8], above: [u8]) -> Bool {
 const quote_marks = ascii_set("> \t")
 
 fn is_mailbox_line_name(text: [u8]) -> Bool {
-  text.cut(':') is (name, some(value))
-    and name.trim_end().equals_no_case_ascii("x-mailbox-line")
-    and value.trim().is_empty()
+  name = "x-mailbox-line"
+  text.starts_with_no_case_ascii(name) and text[name.size..].trim() == ":"
 }
 
 // Where the usual separator that ends this text starts.

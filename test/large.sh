@@ -37,3 +37,19 @@ code=0
 # The first mean is on the center line, and the rest are within 1 sigma above it.
 expected='200,000 messages: 100,000 points on 1 chart, 100,000 unreadable. 12,499 signals.'
 [ "$(tail -n 1 out)" = "$expected" ] || { tail -n 1 out; exit 1; }
+
+# Emails that were cut off one after another are found quickly, though the mbox reader takes them all
+# for one message. Half of them stop in their header, and the rest are all in one line.
+awk 'BEGIN {
+  separator = "From line@plant.example Thu Jan  7 06:00:00 2027"
+  for (i = 0; i < 100000; i++) printf "%s\nFrom: line@plant.example\nX-Mailer: ", separator
+  for (i = 0; i < 100000; i++) printf "%s", separator
+  printf "%s\nSubject: Alert\n\nCenter line: 10\nSigma: 0.1\nMeasurements: 10\n\n", separator
+}' > in
+
+code=0
+"$PROGRAM" in > out || code=$?
+[ "$code" = 1 ]
+
+expected='200,001 messages: 1 point on 1 chart, 200,000 unreadable. 0 signals.'
+[ "$(tail -n 1 out)" = "$expected" ] || { tail -n 1 out; exit 1; }
