@@ -1,5 +1,11 @@
 # Notes
 
+## Open questions
+1. Should a bad byte in the From address make an email unreadable, as one in a chart's name does?
+   `prüfer@x` and `präfer@x` in Windows-1252 are one sender, and a bad byte in the word `Chart`
+   leaves a point on the unnamed chart. Both go against rule 15. But the owner asked that a bad byte
+   outside a chart's name be treated as before, so they're among README.md's limits for now.
+
 ## Rules that must always hold
 1. Every signal is real: the subgroups that it names do break its rule.
 2. No signal is missed: whenever subgroups break a rule, I'm told, unless one of them has already
@@ -81,12 +87,13 @@
 - The usual date is written as `Thu Jan  7 06:00:00 2027`, perhaps with an offset such as `+0100`, or
   as `07-Jan-2027 06:00:00 +0000`.
 - A header field that isn't encoded is read as UTF-8 or Windows-1252, whatever the text's charset.
-- An email is unreadable if its chart's name has U+FFFD in it once it's decoded, even if that's what
-  was sent. Such a chart in an old history keeps its points, and gets no more.
-- An email is unreadable if any of an alert's five fields has Base64 in the header that no encoder
-  would write, apart from missing padding. That includes a space or a fold inside an encoded word, a
-  word with no `?=` at its end, and a last character that holds part of a lost byte.
-- So is one whose chart's name is a `Q` encoded word that has no end, or an `=` without two hex digits.
+- U+FFFD in a chart's name makes an email unreadable even if that's what was sent. Such a chart in
+  an old history keeps its points, and gets no more.
+- Base64 in the header is damaged if no encoder would write it, apart from missing padding. That
+  includes a space or a fold inside an encoded word, a word with no `?=` at its end, and a last
+  character that holds part of a lost byte.
+- A chart's name also has a damaged encoding if it has a `Q` encoded word with no end, or with an
+  `=` that lacks its two hex digits.
 - HTML and attachments aren't read.
 - A mean is rounded only for printing, and never onto a boundary that it's beyond.
 - With `--history`, each run's mbox is recorded as the next shift, even if it has no points. A chart's

@@ -47,6 +47,15 @@ chart, `Subgroup` (or neither has one), center line, sigma and mean, and it's th
 unreadable emails as `a copy of message N`. An alert with no Message-ID, or a blank one, is never a
 copy.
 
+An email is also unreadable if its chart's name has U+FFFD in it once it's decoded, as when its
+charset is wrong, or if one of the five fields has damaged Base64 in the header. The reason is then
+`Chart has a damaged encoding`, or whichever field it is.
+
+If a save was cut off in the middle of a line and more mail was appended, the cut email is still
+counted, and the next is read as it would be alone. To find it, `From `, one word and the usual date
+at the end of any line are taken for a separator, if a header follows. They aren't after `>` marks,
+or as the whole value of `X-Mailbox-Line`.
+
 ## From one shift to the next
 
 With `--history FILE`, each run records its mbox in FILE as the next shift, and each chart's runs
@@ -120,6 +129,30 @@ These can give a wrong answer with no warning.
   unfinished line, starts a message only if the header below it has `From`, `Subject`, `Message-ID`,
   `X-Measurements` or `Content-Type`. An email with none of those is taken for part of the one before
   it, and isn't counted.
+- **A line that ends in a whole separator,** such as
+  `Subject: Alert From line3 Thu Jan  7 06:00:00 2027`, can't be told from a cut. If one of those
+  five header fields follows, the email is split there. Its first half is listed, and the rest may
+  be a point on the chart from `line3`.
+- **A cut that looks like a quotation.** If an email stops right after a line's `>` marks, or after
+  `X-Mailbox-Line:`, the next is taken for part of it. That alert is lost, or is on the cut one's
+  chart.
+- **Other separators inside a line.** One that has no date, another kind of date or a sender that
+  isn't one word starts no message there, so its email is taken for part of the cut one. That
+  includes a separator that was itself cut short, so two cuts in a row may be counted as one.
+- **Damage that can't be seen.** Base64 that lost whole groups of characters, or had one changed for
+  another, may still be valid, and then gives other numbers. A name in the wrong charset may decode
+  without U+FFFD, and is then another chart. So is an encoded word whose start is damaged, or whose
+  charset is unknown.
+- **Bad bytes outside a chart's name** aren't refused. Two From addresses that differ only in such
+  bytes are one sender, and a line with one in its field's name is ignored.
+
+These cuts aren't listed in the usual way once more mail is appended.
+
+- An email that stops before the space in its separator's `From ` isn't counted, and the one before
+  it may be listed as unreadable instead. If it's the first, the file is refused. So is a file whose
+  first line stops between its CR and LF.
+- One that stops in a `From :` field, with a space before the colon, is read as if it ended with the
+  line above.
 
 ## What's proved
 
@@ -173,7 +206,9 @@ always finishes, or never panics or runs out of memory.
 ## What's only tested
 
 - Splitting the mbox into messages, decoding them, finding their fields and reading their numbers.
-  That includes which chart an email belongs to, and whether it's unreadable.
+  That includes which chart an email belongs to, and whether it's unreadable. Generated emails are
+  cut at every byte and have mail appended, and the header's Base64 is cut and spoiled at every
+  place.
 - Whether two alerts are the same, and that the signals of a file with copies are those of the file
   without them.
 - What each line of the report says, including the rules' titles, the rounded means, a copy's reason
