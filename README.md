@@ -51,11 +51,6 @@ An email is also unreadable if its chart's name has U+FFFD in it once it's decod
 charset is wrong, or if one of the five fields has damaged Base64 in the header. The reason is then
 `Chart has a damaged encoding`, or whichever field it is.
 
-If a save was cut off in the middle of a line and more mail was appended, the cut email is still
-counted, and the next is read as it would be alone. To find it, `From `, one word and the usual date
-at the end of any line are taken for a separator, if a header follows. They aren't after `>` marks,
-or as the whole value of `X-Mailbox-Line`.
-
 ## From one shift to the next
 
 With `--history FILE`, each run records its mbox in FILE as the next shift, and each chart's runs
@@ -109,50 +104,84 @@ Once a shift has been forgotten, a runrules from before `--forget` calls that hi
 
 ## Limits
 
-These can give a wrong answer with no warning.
+Most of these can give a wrong answer with no warning. The ones that you're likeliest to meet come
+first.
 
-- **Saves that overlap.** An alert with no Message-ID counts twice if it's in two shifts' mboxes.
+### Running shifts
+
 - **Shifts must be run in order.** Dates are ignored, so an mbox that's run late is plotted after the
   recorded ones, which can invent a run or hide one.
-- **A history on a shared drive.** Runs on different machines may not wait for each other, and one's
-  shift could then be lost. Run them on one machine, or one at a time.
-- **Shared addresses.** `Line 3 <alerts@x>` and `Line 4 <alerts@x>` are one sender. Unless each names
-  its `Chart`, their points are on one chart, which can invent a run or hide one.
-- **Forwarded alerts.** An alert that a colleague forwarded is on the colleague's chart, so it's
-  missing from its controller's runs.
-- **Cut files.** A file that's cut exactly at the end of a line of text is taken as whole, so its
-  last mean may lack measurements. An email that was cut off at any line's end also looks whole once
-  more mail is appended, even if that's only a copy.
-- **Numbers below a line such as `ERR: 2`** are taken to be that line's own. If they were
-  measurements, the mean lacks them.
-- **Unusual separators.** A line such as `From root`, or a separator that was appended to an
-  unfinished line, starts a message only if the header below it has `From`, `Subject`, `Message-ID`,
-  `X-Measurements` or `Content-Type`. An email with none of those is taken for part of the one before
-  it, and isn't counted.
-- **A line that ends in a whole separator,** such as
-  `Subject: Alert From line3 Thu Jan  7 06:00:00 2027`, can't be told from a cut. If one of those
-  five header fields follows, the email is split there. Its first half is listed, and the rest may
-  be a point on the chart from `line3`.
-- **A cut that looks like a quotation.** If an email stops right after a line's `>` marks, or after
-  `X-Mailbox-Line:`, the next is taken for part of it. That alert is lost, or is on the cut one's
-  chart.
-- **Other separators inside a line.** One that has no date, another kind of date or a sender that
-  isn't one word starts no message there, so its email is taken for part of the cut one. That
-  includes a separator that was itself cut short, so two cuts in a row may be counted as one.
-- **Damage that can't be seen.** Base64 that lost whole groups of characters, or had one changed for
+- **Saves may overlap only if alerts have a Message-ID.** One that has none counts twice if it's in
+  two shifts' mboxes.
+- **A mistyped history name starts a new history,** so no run is carried on. The only hint is
+  `Recorded as shift 1.` A hard link to a history becomes a separate one at the next save.
+- **A history on a shared drive can lose a shift,** as runs on different machines may not wait for
+  each other. Run them on one machine, or one at a time.
+- **A repeated option takes its last value,** so `--forget 4 --forget 3` forgets only shift 3.
+- **`--forget` can exit with 2 after it has forgotten the shift,** if it can't print.
+
+### Which chart a point is on
+
+- **Controllers that share an address are one sender,** as `Line 3 <alerts@x>` and
+  `Line 4 <alerts@x>` are. Unless each names its `Chart`, their points are on one chart, which can
+  invent a run or hide one.
+- **A forwarded alert is on the forwarder's chart,** so it's missing from its controller's runs. A
+  reply that includes an alert without `>` marks is likewise a point on the replier's chart.
+- **A chart's name is exact in case,** so `Bore` and `bore` are two charts. The name has to be in the
+  header or on the plain text's `Chart:` line. It isn't found on the line below, or in HTML.
+- **Only an address's ASCII letters ignore case,** so `prüfer@x` and `PRÜFER@x` are two senders. So
+  is one address in two charsets.
+- **A malformed From can merge senders,** as `SPC; Line 3 <a@x>` and `Line 3 <>` do with their like.
+
+### Which measurements count
+
+- **Any number in or just below the list is a measurement.** That includes the numbers of a numbered
+  list, a tolerance as in `10.0 +0.1 -0.1`, and each part of `1 201.5` or `10,1,10,2`.
+- **Any `Name:` line ends the list,** and the numbers on or below a line such as `ERR: 2` are taken
+  to be that line's own. If they were measurements, the mean lacks them.
+- **A controller that reuses a Message-ID and gives no `Subgroup` loses equal means.** A subgroup
+  with a mean that it has had before is listed as a copy.
+
+### Cut or damaged files
+
+- **A file that's cut exactly at the end of a line of text is taken as whole,** so its last mean may
+  lack measurements. An email that was cut off at any line's end also looks whole once more mail is
+  appended, even if that's only a copy.
+- **Some damage can't be seen.** Base64 that lost whole groups of characters, or had one changed for
   another, may still be valid, and then gives other numbers. A name in the wrong charset may decode
   without U+FFFD, and is then another chart. So is an encoded word whose start is damaged, or whose
   charset is unknown.
-- **Bad bytes outside a chart's name** aren't refused. Two From addresses that differ only in such
+- **Bad bytes outside a chart's name aren't refused.** Two From addresses that differ only in such
   bytes are one sender, and a line with one in its field's name is ignored.
 
-These cuts aren't listed in the usual way once more mail is appended.
+### Where one email ends and the next begins
 
-- An email that stops before the space in its separator's `From ` isn't counted, and the one before
-  it may be listed as unreadable instead. If it's the first, the file is refused. So is a file whose
-  first line stops between its CR and LF.
-- One that stops in a `From :` field, with a space before the colon, is read as if it ended with the
-  line above.
+In an mbox, each email starts at a separator, which is a line such as
+`From line3@plant.example Thu Jan  7 06:00:00 2027`. If a save was cut off in the middle of a line
+and more mail was appended, the cut email is still counted, and the next is read as it would be
+alone. To find it, `From `, one word and the usual date at the end of any line are taken for a
+separator, if a header follows. They aren't after `>` marks, or as the whole value of
+`X-Mailbox-Line`. These rare cases still go wrong.
+
+- **An unusual separator needs a known header.** A line such as `From root`, or a separator that was
+  appended to an unfinished line, starts a message only if the header below it has `From`, `Subject`,
+  `Message-ID`, `X-Measurements` or `Content-Type`. An email with none of those is taken for part of
+  the one before it, and isn't counted.
+- **A line that ends in a whole separator can't be told from a cut,** as in
+  `Subject: Alert From line3 Thu Jan  7 06:00:00 2027`. If one of those five header fields follows,
+  the email is split there. Its first half is listed, and the rest may be a point on the chart from
+  `line3`.
+- **A cut can look like a quotation.** If an email stops right after a line's `>` marks, or after
+  `X-Mailbox-Line:`, the next is taken for part of it. That alert is lost, or is on the cut one's
+  chart.
+- **Other separators aren't found inside a line.** One that has no date, another kind of date or a
+  sender that isn't one word starts no message there, so its email is taken for part of the cut one.
+  That includes a separator that was itself cut short, so two cuts in a row may be counted as one.
+- **An email that stops before the space in its separator's `From ` isn't counted** once more mail is
+  appended, and the one before it may be listed as unreadable instead. If it's the first, the file is
+  refused. So is a file whose first line stops between its CR and LF.
+- **An email that stops in a `From :` field,** with a space before the colon, is read as if it ended
+  with the line above, once more mail is appended.
 
 ## What's proved
 
