@@ -1,16 +1,16 @@
 import codec
 import extra/mbox
 import ./model
+import ./samples { unnumbered_signals }
 
+// The saved histories below have the digests of these exact bytes.
 fn alert(id: Str, measurements: Str) -> Text {
   "From a@x\nMessage-ID: <{id}@x>\n\nCenter line: 0\nSigma: 1\nMeasurements: {measurements}\n\n"
 }
 
 fn printed(run: Run) -> Text { run.report.lines.join("\n") + "\n" }
 
-type Stretches = List<model.Stretch> where it.size <= 8
-
-test "each shift's report matches a plain model's" (stretches: Stretches, cuts: model.Cuts) {
+test "each shift's report matches a plain model's" (stretches: model.Stretches, cuts: model.Cuts) {
   messages = model.messages_of(stretches)
   ends = model.shift_ends(messages.size, cuts)
   var history = History.new()
@@ -22,7 +22,7 @@ test "each shift's report matches a plain model's" (stretches: Stretches, cuts: 
 }
 
 test "an mbox that's run again gets its report, and changes nothing" (
-  stretches: Stretches,
+  stretches: model.Stretches,
   cuts: model.Cuts,
 ) {
   messages = model.messages_of(stretches)
@@ -63,20 +63,13 @@ test "a copy names the first save, in whichever shift that was" {
   expect printed(history.run(file)) == expected
 }
 
-// The lines of the reports' signals, with each point known only by its subgroup.
-fn unnumbered_signals(files: [Text]) -> List<Text> {
+fn all_reports(files: [Text]) -> Text {
   var history = History.new()
-  files.flat_map(file => history.run(file).report.lines).filter_map(line => {
-    if line.starts_with("Rule ") {
-      line
-    } else {
-      line.cut_text(", subgroup ").1.map(rest => copy rest)
-    }
-  })
+  files.map(file => printed(history.run(file))).join("")
 }
 
 test "however far the saves overlap, the signals are those of one file" (
-  stretches: Stretches,
+  stretches: model.Stretches,
   cuts: model.Cuts,
   overlap: u8,
 ) {
@@ -89,7 +82,8 @@ test "however far the saves overlap, the signals are those of one file" (
     start = end
   }
 
-  expect unnumbered_signals(files) == unnumbered_signals([emails.join("")])
+  expect unnumbered_signals(all_reports(files))
+    == unnumbered_signals(all_reports([emails.join("")]))
 }
 
 test "an mbox that can't be read adds no shift" {
@@ -98,7 +92,7 @@ test "an mbox that can't be read adds no shift" {
   expect history == History.new()
 }
 
-test "a history reads back as it was" (stretches: Stretches, cuts: model.Cuts) {
+test "a history reads back as it was" (stretches: model.Stretches, cuts: model.Cuts) {
   messages = model.messages_of(stretches)
   var history = History.new()
   for file in model.mboxes(messages, model.shift_ends(messages.size, cuts)) {
@@ -296,7 +290,7 @@ test "a copy that the first version listed is still found" {
 fn replayed(files: [Text]) -> List<Report> { history_of(files).shifts.map(record => record.report) }
 
 test "however the saves overlap, a shift is forgotten just if no other report needed it" (
-  stretches: Stretches,
+  stretches: model.Stretches,
   cuts: model.Cuts,
   overlaps: [Bool; 5],
   forgets: model.Forgets,

@@ -5,6 +5,7 @@ import server/scenarios { CommandResult, check_all_or_nothing, check_concurrent,
 import ./alert
 import ./emails as splitting
 import ./model
+import ./samples { alert_email, in_sigmas, separator, unnumbered_signals, usual_header }
 
 const example: [u8] = embed "../examples/shift.mbox"
 
@@ -23,13 +24,7 @@ const example_report = """
 
   """
 
-const separator = "From a@plant.example Thu Jan  7 06:00:00 2027\n"
-
 fn with_tool(scene: fn()) { scenarios.run(main, autostart: false, scene) }
-
-fn email(mean: Str, header: Str = "Subject: Alert") -> Text {
-  "{separator}{header}\n\nCenter line: 0\nSigma: 1\nMeasurements: {mean}\n\n"
-}
 
 test "the README's example" with scenarios {
   with_tool(() => {
@@ -40,7 +35,7 @@ test "the README's example" with scenarios {
 
 test "a shift that's in control, or empty, exits with 0" with scenarios {
   with_tool(() => {
-    expect run_command("-", input: email("3") + email("-3"))
+    expect run_command("-", input: in_sigmas("3") + in_sigmas("-3"))
       == CommandResult { stdout: "2 messages: 2 points on 1 chart, 0 unreadable. 0 signals.\n" }
     expect run_command("-", input: "")
       == CommandResult { stdout: "0 messages: 0 points on 0 charts, 0 unreadable. 0 signals.\n" }
@@ -48,9 +43,13 @@ test "a shift that's in control, or empty, exits with 0" with scenarios {
 }
 
 test "the file's order counts and dates don't, and each point has its own limits" with scenarios {
-  input = email("-2.5", "X-Chart: Bore\nDate: Thu, 7 Jan 2027 09:00:00 +0000")
-    + email("-5", "X-Chart: Bore\nDate: Thu, 7 Jan 2027 08:00:00 +0000")
-      .replace("Sigma: 1", "Sigma: 2")
+  input = in_sigmas("-2.5", "X-Chart: Bore\nDate: Thu, 7 Jan 2027 09:00:00 +0000") + alert_email(
+    "-5",
+    sender: "a",
+    center_line: "0",
+    sigma: "2",
+    header: "X-Chart: Bore\nDate: Thu, 7 Jan 2027 08:00:00 +0000",
+  )
   expected = """
     Rule 2: two of three beyond 2 sigma, below the center line, on Bore from a@plant.example
       message 1: mean -2.5 (center line 0, sigma 1)
@@ -67,7 +66,7 @@ test "the file's order counts and dates don't, and each point has its own limits
 test "every signal is printed with its rule and all of its subgroups" with scenarios {
   means = ["3.5", "1.5", "0.5", "2.5", "2.1", "0.1", "0.2", "0.3", "-1.1", "-1.2", "-1.3", "-4"]
   var input = ""
-  for at, mean in means { input.add(email(mean, "X-Subgroup: S{at + 1}")) }
+  for at, mean in means { input.add(in_sigmas(mean, "X-Subgroup: S{at + 1}")) }
 
   expected = """
     Rule 1: one point beyond 3 sigma, above the center line, on the chart from a@plant.example
@@ -110,9 +109,7 @@ test "every signal is printed with its rule and all of its subgroups" with scena
   })
 }
 
-type Stretches = List<model.Stretch> where it.size <= 8
-
-test "the whole report and the exit code match a plain model's" (stretches: Stretches)
+test "the whole report and the exit code match a plain model's" (stretches: model.Stretches)
     with scenarios {
   messages = model.messages_of(stretches)
   is_quiet = model.signals(messages).is_empty() and not messages.has(:junk)
@@ -124,10 +121,10 @@ test "the whole report and the exit code match a plain model's" (stretches: Stre
 
 test "charts that differ in their name or their sender don't share a run" with scenarios {
   other = each("X-Chart: Depth", "Subject: No name", "X-Chart: Bore\nFrom: b@plant.example")
-  input = email("2.5", "X-Chart: Bore")
-    + email("2.6", other)
-    + email("0", other)
-    + email("2.7", "X-Chart: Bore")
+  input = in_sigmas("2.5", "X-Chart: Bore")
+    + in_sigmas("2.6", other)
+    + in_sigmas("0", other)
+    + in_sigmas("2.7", "X-Chart: Bore")
   expected = """
     Rule 2: two of three beyond 2 sigma, above the center line, on Bore from a@plant.example
       message 1: mean 2.5 (center line 0, sigma 1)
@@ -141,14 +138,6 @@ test "charts that differ in their name or their sender don't share a run" with s
   })
 }
 
-// An alert from line 3, with the Message-ID <id@plant.example> if there's an id.
-fn line3_alert(subgroup: Int, measurements: Str, id: Str? = none) -> Text {
-  id_line = id.map(name => "Message-ID: <{name}@plant.example>\n") else ""
-  "From line3@plant.example Thu Jan  7 06:00:00 2027\n"
-    + "From: line3@plant.example\nSubject: Subgroup {subgroup}\n{id_line}\n"
-    + "Subgroup: {subgroup}\nCenter line: 10\nSigma: 0.1\nMeasurements: {measurements}\n\n"
-}
-
 fn expect_findings(emails: [Text], report: Str) {
   with_tool(() => {
     expect run_command("-", input: emails.join(""))
@@ -157,7 +146,7 @@ fn expect_findings(emails: [Text], report: Str) {
 }
 
 test "an alert that's saved twice doesn't raise a signal" with scenarios {
-  saved = line3_alert(101, "10.24, 10.26", "a")
+  saved = alert_email("10.24, 10.26", subgroup: 101, id: "a")
   report = """
     Unreadable emails
       message 2, "Subgroup 101": a copy of message 1
@@ -170,12 +159,12 @@ test "an alert that's saved twice doesn't raise a signal" with scenarios {
 
 test "copies neither join a run nor break it" with scenarios {
   emails = [
-    line3_alert(101, "10.25", "a"),
-    line3_alert(102, "10.0", "b"),
-    line3_alert(102, "10.0", "b").replace("From: ", "Status: RO\nFrom: "),
-    line3_alert(101, "10.250", "a").replace("Sigma: 0.1", "Sigma: 0.10"),
-    line3_alert(102, "10.0", "b"),
-    line3_alert(103, "10.27", "c"),
+    alert_email("10.25", subgroup: 101, id: "a"),
+    alert_email("10.0", subgroup: 102, id: "b"),
+    alert_email("10.0", subgroup: 102, id: "b").replace("From: ", "Status: RO\nFrom: "),
+    alert_email("10.250", subgroup: 101, id: "a", sigma: "0.10"),
+    alert_email("10.0", subgroup: 102, id: "b"),
+    alert_email("10.27", subgroup: 103, id: "c"),
   ]
   report = """
     Rule 2: two of three beyond 2 sigma, above the center line, on the chart from line3@plant.example
@@ -194,12 +183,12 @@ test "copies neither join a run nor break it" with scenarios {
 }
 
 test "a Message-ID that's reused or missing doesn't make a copy" with scenarios {
-  without_id = line3_alert(7, "10.22").replace("line3", "line4")
+  without_id = alert_email("10.22", sender: "line4", subgroup: 7)
   emails = [
-    line3_alert(101, "10.25", "a"),
-    line3_alert(102, "10.25", "a"),
-    line3_alert(102, "10.01", "a"),
-    line3_alert(101, "10.25", "a").replace("Subgroup: ", "Chart: Bore\nSubgroup: "),
+    alert_email("10.25", subgroup: 101, id: "a"),
+    alert_email("10.25", subgroup: 102, id: "a"),
+    alert_email("10.01", subgroup: 102, id: "a"),
+    alert_email("10.25", chart: "Bore", subgroup: 101, id: "a"),
     without_id,
     without_id,
   ]
@@ -220,9 +209,9 @@ test "a Message-ID that's reused or missing doesn't make a copy" with scenarios 
 
 test "a whole alert after a damaged save is a point, even if it's marked as deleted"
     with scenarios {
-  whole = line3_alert(101, "10.41, 10.43", "a")
+  whole = alert_email("10.41, 10.43", subgroup: 101, id: "a")
   emails = [
-    line3_alert(101, "10.41, ERR", "a"),
+    alert_email("10.41, ERR", subgroup: 101, id: "a"),
     whole.replace("From: ", "X-Status: D\nFrom: "),
     whole,
   ]
@@ -240,22 +229,10 @@ test "a whole alert after a damaged save is a point, even if it's marked as dele
   expect_findings(emails, report)
 }
 
-// The lines of the report's signals, with each point known only by its subgroup.
-fn unnumbered_signals(emails: [Text]) -> List<Text> {
-  output = run_command("-", input: emails.join("")).stdout
-  output.lines().filter_map(line => {
-    if line.starts_with("Rule ") {
-      copy line
-    } else {
-      line.cut_text(", subgroup ").1.map(rest => copy rest)
-    }
-  })
-}
-
 type Copies = List<(u8, u8)> where 1 <= it.size <= 8
 
 test "copies of alerts, anywhere after them, don't change the signals" (
-  stretches: Stretches,
+  stretches: model.Stretches,
   copies: Copies,
 ) with scenarios {
   emails = model.emails(model.messages_of(stretches))
@@ -268,7 +245,8 @@ test "copies of alerts, anywhere after them, don't change the signals" (
   }
 
   with_tool(() => {
-    expect unnumbered_signals(with_copies) == unnumbered_signals(emails)
+    expect unnumbered_signals(run_command("-", input: with_copies.join("")).stdout)
+      == unnumbered_signals(run_command("-", input: emails.join("")).stdout)
   })
 }
 
@@ -323,16 +301,16 @@ test "just the alerts that repeat an earlier one are listed, as copies of the fi
 }
 
 test "one reading with a comma in it isn't taken for two" with scenarios {
-  in_header = "From line3@plant.example Thu Jan  7 06:00:00 2027\n"
+  in_header = separator("line3")
     + "From: line3@plant.example\nSubject: Subgroup 103\n"
     + "X-Center-Line: 1200\nX-Sigma: 5\nX-Measurements: 1.201,5\n\nSee the header.\n\n"
   emails = [
-    line3_alert(101, "10,1"),
-    line3_alert(102, "1,201.5").replace("10\nSigma: 0.1", "1200\nSigma: 5"),
+    alert_email("10,1", subgroup: 101),
+    alert_email("1,201.5", subgroup: 102, center_line: "1200", sigma: "5"),
     in_header,
-    line3_alert(104, "10.1,10.7"),
-    line3_alert(105, "9,10,11"),
-    line3_alert(106, "9, 11"),
+    alert_email("10.1,10.7", subgroup: 104),
+    alert_email("9,10,11", subgroup: 105),
+    alert_email("9, 11", subgroup: 106),
   ]
   report = """
     Rule 1: one point beyond 3 sigma, above the center line, on the chart from line3@plant.example
@@ -362,29 +340,33 @@ test "a list that's wrapped after a comma is read if its numbers have decimal po
 
     """
   expect_findings(
-    [line3_alert(101, "10.4,10.5,\n10.6,10.7"), line3_alert(102, "10,4,\n10,6")],
+    [
+      alert_email("10.4,10.5,\n10.6,10.7", subgroup: 101),
+      alert_email("10,4,\n10,6", subgroup: 102),
+    ],
     report,
   )
 }
 
 test "an alert from nobody is still a point" with scenarios {
   with_tool(() => {
-    expect run_command("-", input: email("4").replace(separator, "From \n")).stdout.lines()[0]
+    expect run_command("-", input: in_sigmas("4").replace(separator("a"), "From \n")).stdout
+        .lines()[0]
       == "Rule 1: one point beyond 3 sigma, above the center line, on the chart from an unknown sender"
   })
 }
 
 test "an email can't put control characters in the report" with scenarios {
   with_tool(() => {
-    expect run_command("-", input: email("\u{1B}[2J", "Subject: =?utf-8?Q?a=0ARule_1?=")).stdout
+    expect run_command("-", input: in_sigmas("\u{1B}[2J", "Subject: =?utf-8?Q?a=0ARule_1?=")).stdout
         .lines()[1]
       == "  message 1, \"a\u{FFFD}Rule 1\": Measurements has \"\u{FFFD}[2J\" where a number should be"
   })
 }
 
 test "a Content-Length can't hide the next message" with scenarios {
-  rest = "Lunch?\n\n{email("1")}"
-  input = "{separator}Content-Length: {rest.size - 1}\n\n{rest}{email("1")}"
+  rest = "Lunch?\n\n{in_sigmas("1")}"
+  input = "{separator("a")}Content-Length: {rest.size - 1}\n\n{rest}{in_sigmas("1")}"
   with_tool(() => {
     expect run_command("-", input: input).stdout
       .ends_with("3 messages: 2 points on 1 chart, 1 unreadable. 0 signals.\n")
@@ -392,7 +374,7 @@ test "a Content-Length can't hide the next message" with scenarios {
 }
 
 fn multipart_email(mean: Str) -> Text {
-  "{separator}From: a@plant.example\nContent-Type: multipart/mixed; boundary=b\n\n"
+  "{separator("a")}From: a@plant.example\nContent-Type: multipart/mixed; boundary=b\n\n"
     + "--b\n\nCenter line: 0\nSigma: 1\nMeasurements: {mean}\n--b--\n\n"
 }
 
@@ -403,9 +385,9 @@ fn summary_of(input: Str) -> Text {
 test "an email isn't lost in the one before it" with scenarios {
   first = multipart_email("0")
   with_tool(() => {
-    expect summary_of(first + email("4").replace(separator, "From root\n"))
+    expect summary_of(first + in_sigmas("4").replace(separator("a"), "From root\n"))
       == "2 messages: 2 points on 2 charts, 0 unreadable. 1 signal."
-    expect summary_of(first.trim_end() + email("4"))
+    expect summary_of(first.trim_end() + in_sigmas("4"))
       == "2 messages: 2 points on 1 chart, 0 unreadable. 1 signal."
     expect summary_of(first + "From a@plant.example Thu Jan  7 06:0")
       == "2 messages: 1 point on 1 chart, 1 unreadable. 0 signals."
@@ -414,7 +396,7 @@ test "an email isn't lost in the one before it" with scenarios {
 
 test "an email with no From, Subject or Message-ID isn't lost in the one before it" with scenarios {
   emails = [
-    line3_alert(101, "10.0"),
+    alert_email("10.0", subgroup: 101),
     "From root\nX-Center-Line: 10\nX-Sigma: 0.1\nX-Measurements: 10.4\n\nSee the header.\n\n",
     "From root\nContent-Type: text/plain\n\nCenter line: 10\nSigma: 0.1\nMeasurements: 10.0\n\n",
   ]
@@ -428,15 +410,10 @@ test "an email with no From, Subject or Message-ID isn't lost in the one before 
   expect_findings(emails, report)
 }
 
-fn from_line(line: Int) -> Text { "From line{line}@plant.example Thu Jan  7 06:00:00 2027\n" }
-
-const high_alert = "\nCenter line: 10\nSigma: 0.1\nMeasurements: 10.25\n\n"
-
 test "a subject with From and a date doesn't split its email" with scenarios {
   emails = [3, 4].map(line => {
-    "{from_line(line)}From: line{line}@plant.example\n"
-      + "Subject: Alert From Line {line} Thu Jan  7 06:00:00 2027\n"
-      + "Message-ID: <{line}@plant.example>\n{high_alert}"
+    header = usual_header("line{line}", "Alert From Line {line} Thu Jan  7 06:00:00 2027", "{line}")
+    alert_email("10.25", sender: "line{line}", header: header)
   })
 
   with_tool(() => {
@@ -445,9 +422,7 @@ test "a subject with From and a date doesn't split its email" with scenarios {
   })
 }
 
-fn whole_alert(line: Int) -> Text {
-  "{from_line(line)}From: line{line}@plant.example\nSubject: Alert\n{high_alert}"
-}
+const from_line4 = alert_email("10.25", sender: "line4")
 
 fn high_pair(line: Int, first: Int, second: Int) -> Text {
   "Rule 2: two of three beyond 2 sigma, above the center line, "
@@ -460,7 +435,7 @@ const cut_in_a_line = "the email ends in the middle of a line, so a number may b
 
 test "an email that's cut off after a field's name is listed" with scenarios {
   expect_findings(
-    [whole_alert(4), "{from_line(3)}From: line3@plant.example\nX-Mailer: ", whole_alert(4)],
+    [from_line4, "{separator("line3")}From: line3@plant.example\nX-Mailer: ", from_line4],
     "{high_pair(4, 1, 3)}Unreadable emails\n  message 2: {cut_in_a_line}\n\n"
       + "3 messages: 2 points on 1 chart, 1 unreadable. 1 signal.\n",
   )
@@ -468,13 +443,13 @@ test "an email that's cut off after a field's name is listed" with scenarios {
 
 test "so is one that's cut off after an indent or X-Sigma, but X-Mailbox-Line splits nothing"
     with scenarios {
-  start = "{from_line(3)}From: line3@plant.example\n"
+  start = "{separator("line3")}From: line3@plant.example\n"
   emails = [
     "{start}Received: by mail.plant.example\n\t",
-    whole_alert(4),
+    from_line4,
     "{start}X-Sigma: ",
-    whole_alert(4).replace("10.25", "10.0"),
-    "{from_line(4)}X-Mailbox-Line: {whole_alert(4)}",
+    alert_email("10.0", sender: "line4"),
+    "{separator("line4")}X-Mailbox-Line: {from_line4}",
   ]
   expect_findings(
     emails,
@@ -486,12 +461,11 @@ test "so is one that's cut off after an indent or X-Sigma, but X-Mailbox-Line sp
 
 const no_text = "the email has no plain text, and no measurements in its header"
 
-fn alert_without_from(line: Int) -> Text { "{from_line(line)}Subject: Alert\n{high_alert}" }
-
 test "an email that's cut off in its separator is listed, and the next keeps its sender"
     with scenarios {
+  without_from = alert_email("10.25", header: "Subject: Alert")
   expect_findings(
-    [alert_without_from(3), "From line3@pla", alert_without_from(3)],
+    [without_from, "From line3@pla", without_from],
     "{high_pair(3, 1, 3)}Unreadable emails\n  message 2: {no_text}\n\n"
       + "3 messages: 2 points on 1 chart, 1 unreadable. 1 signal.\n",
   )
@@ -499,22 +473,26 @@ test "an email that's cut off in its separator is listed, and the next keeps its
 
 test "that holds at either end of the separator, and in the first email" with scenarios {
   expect_findings(
-    [from_line(3).trim_end(), alert_without_from(4), "From ", whole_alert(4)],
+    [
+      separator("line3").trim_end(),
+      alert_email("10.25", sender: "line4", header: "Subject: Alert"),
+      "From ",
+      from_line4,
+    ],
     "{high_pair(4, 2, 4)}Unreadable emails\n  message 1: {no_text}\n  message 3: {no_text}\n\n"
       + "4 messages: 2 points on 1 chart, 2 unreadable. 1 signal.\n",
   )
 }
 
-fn quoted_printable_alert(charset: Str, lines: Str) -> Text {
-  "{from_line(3)}From: line3@plant.example\nContent-Type: text/plain; charset={charset}\n"
-    + "Content-Transfer-Encoding: quoted-printable\n\n{lines}{high_alert}"
+fn quoted_printable_alert(charset: Str, chart: Str) -> Text {
+  header = "From: line3@plant.example\nContent-Type: text/plain; charset={charset}\n"
+    + "Content-Transfer-Encoding: quoted-printable"
+  alert_email("10.25", chart: chart, header: header)
 }
 
 test "two charts' names that aren't valid in their charset don't become one" with scenarios {
   emails = ["utf-8", "windows-1251"].flat_map(charset => {
-    ["=C4=EB=E8=ED=E0", "=CC=E0=F1=F1=E0"].map(
-      name => quoted_printable_alert(charset, "Chart: {name}")
-    )
+    ["=C4=EB=E8=ED=E0", "=CC=E0=F1=F1=E0"].map(name => quoted_printable_alert(charset, name))
   })
 
   report = """
@@ -531,9 +509,9 @@ test "two charts' names that aren't valid in their charset don't become one" wit
 test "a bad byte matters in a chart's name in the header, and not on some other line"
     with scenarios {
   emails = [
-    quoted_printable_alert("utf-8", "Chart: L=C3=A4nge\nTaken at 20 =B0C"),
-    "{from_line(3)}From: line3@plant.example\nX-Chart: =?utf-8?Q?L=E4nge?=\n{high_alert}",
-    quoted_printable_alert("utf-8", "Chart: L=C3=A4nge"),
+    quoted_printable_alert("utf-8", "L=C3=A4nge\nTaken at 20 =B0C"),
+    alert_email("10.25", header: "From: line3@plant.example\nX-Chart: =?utf-8?Q?L=E4nge?="),
+    quoted_printable_alert("utf-8", "L=C3=A4nge"),
   ]
   report = """
     Rule 2: two of three beyond 2 sigma, above the center line, on Länge from line3@plant.example
@@ -550,7 +528,7 @@ test "a bad byte matters in a chart's name in the header, and not on some other 
 }
 
 fn header_alert(sigma: Str, measurements: Str, subject_line: Str = "") -> Text {
-  "{from_line(3)}From: line3@plant.example\n{subject_line}X-Center-Line: 10\nX-Sigma: {sigma}\n"
+  "{separator("line3")}From: line3@plant.example\n{subject_line}X-Center-Line: 10\nX-Sigma: {sigma}\n"
     + "X-Measurements: =?utf-8?B?{measurements}?=\n\nAlert\n\n"
 }
 
@@ -619,7 +597,7 @@ test "each email is in the report under its own number, however the file was put
   var file = "", expected = List<Text>()
   for at, (joint, layout, decoy) in emails {
     number = at + 1
-    file.add(if at == 0 { separator } else { "From {joint.rest_of_line}\n" })
+    file.add(if at == 0 { separator("a") } else { "From {joint.rest_of_line}\n" })
     text = numbered_email(number, layout, decoy)
     is_cut = emails.get(at + 1) is some((:no_line_break, _, _))
     file.add(if is_cut { text.trim_end() } else { "{text}\n" })
@@ -688,14 +666,14 @@ test "a file that's cut off doesn't give a false point" with scenarios {
 
     """
   with_tool(() => {
-    expect run_command("-", input: email("0") + email("5e-2").trim_suffix("e-2\n\n"))
+    expect run_command("-", input: in_sigmas("0") + in_sigmas("5e-2").trim_suffix("e-2\n\n"))
       == CommandResult { exit_code: 1, stdout: expected }
   })
 }
 
 test "a file that's cut off where its encoding broke a line doesn't give a false point"
     with scenarios {
-  start = "{separator}Content-Transfer-Encoding: quoted-printable\n\n"
+  start = "{separator("a")}Content-Transfer-Encoding: quoted-printable\n\n"
     + "Center line: 10\nSigma: 0.1\nMeasurements: 10.1, 1=\n"
   with_tool(() => {
     expect summary_of(start + "0.1\n") == "1 message: 1 point on 1 chart, 0 unreadable. 0 signals."
@@ -719,7 +697,7 @@ fn wrapped_email(wrapping: Wrapping, measurements: Str, width: Size) -> Text {
   }
 
   lines = rest.bytes.chunks(width).map(line => line.utf8_lossy())
-  "{separator}{wrapping.header}\n\n{lead}{lines.join(wrapping.line_break)}\n\n"
+  "{separator("a")}{wrapping.header}\n\n{lead}{lines.join(wrapping.line_break)}\n\n"
 }
 
 type Width = Int where 1 <= it <= 20
@@ -736,7 +714,7 @@ test "wherever a file is cut off, its last email gives the whole mean or is unre
   point = "  message 1: mean 44 (center line 0, sigma 1)"
   with_tool(() => {
     expect run_command("-", input: file).stdout.lines()[1] == point
-    for size in separator.size..file.size {
+    for size in separator("a").size..file.size {
       if not file[..size].ends_with("\n") and size % 7 != width % 7 { continue }
       lines = run_command("-", input: file[..size]).stdout.lines()
       expect lines[0] == "Unreadable emails" or lines[1] == point
@@ -763,14 +741,14 @@ test "an appended separator starts an email even among junk" with scenarios {
   junk = "\u{0}From a ThuJan1 0:0:0 0000\nsubject:"
   expect emails_in(junk).size == 2
   with_tool(() => {
-    expect listed_as_unreadable(run_command("-", input: "{separator}{junk}\n\n").stdout)
+    expect listed_as_unreadable(run_command("-", input: "{separator("a")}{junk}\n\n").stdout)
       == ["1", "2"]
   })
 }
 
 test "an email that's only three header fields is a point" with scenarios {
   with_tool(() => {
-    expect summary_of("{separator}Centerline:0\nSigma:1\nMeasurements:0\n\n")
+    expect summary_of("{separator("a")}Centerline:0\nSigma:1\nMeasurements:0\n\n")
       == "1 message: 1 point on 1 chart, 0 unreadable. 0 signals."
   })
 }
@@ -785,7 +763,7 @@ fn listed_as_unreadable(report: Str) -> List<Text> {
 }
 
 test "such an email can signal, and isn't then listed as unreadable" with scenarios {
-  input = "{separator}Centerline:0\nSigma:1\nMeasurements:4\n\n{separator}\nLunch?\n\n"
+  input = "{separator("a")}Centerline:0\nSigma:1\nMeasurements:4\n\n{separator("a")}\nLunch?\n\n"
   with_tool(() => {
     output = run_command("-", input: input).stdout
     expect output.lines()[1] == "  message 1: mean 4 (center line 0, sigma 1)"
@@ -805,7 +783,7 @@ test "every message is a point or is listed, whatever it holds" (contents: List<
       }
     } else {
       count += 1
-      file.extend(email("0"))
+      file.extend(in_sigmas("0"))
     }
   }
 
@@ -830,18 +808,27 @@ test "a file that's missing or isn't an mbox exits with 2" with scenarios {
   })
 }
 
-fn saved_alert(chart: Str, subgroup: Int, limits: Str, measurements: Str) -> Text {
-  "From line3@plant.example Thu Jan  7 06:00:00 2027\nFrom: line3@plant.example\n"
-    + "Subject: {chart} {subgroup}\nMessage-ID: <{chart.lower_ascii()}{subgroup}@plant.example>\n\n"
-    + "Chart: {chart}\nSubgroup: {subgroup}\n{limits}\nMeasurements: {measurements}\n\n"
-}
-
+// The charts of the shifts below.
 fn bore(subgroup: Int, measurements: Str) -> Text {
-  saved_alert("Bore", subgroup, "Center line: 10.00\nSigma: 0.10", measurements)
+  alert_email(
+    measurements,
+    chart: "Bore",
+    subgroup: subgroup,
+    id: "bore{subgroup}",
+    center_line: "10.00",
+    sigma: "0.10",
+  )
 }
 
 fn length(subgroup: Int, measurements: Str) -> Text {
-  saved_alert("Length", subgroup, "Center line: 50.0\nSigma: 0.5", measurements)
+  alert_email(
+    measurements,
+    chart: "Length",
+    subgroup: subgroup,
+    id: "length{subgroup}",
+    center_line: "50.0",
+    sigma: "0.5",
+  )
 }
 
 const days = bore(101, "10.04, 10.06")
@@ -956,7 +943,7 @@ test "runs carry on from one shift to the next" with scenarios {
 }
 
 test "shift by shift, the whole output and the exit code match a plain model's" (
-  stretches: Stretches,
+  stretches: model.Stretches,
   cuts: model.Cuts,
 ) with scenarios {
   messages = model.messages_of(stretches)
@@ -1073,22 +1060,20 @@ test "two runs at once act as if one ran after the other" with scenarios {
   })
 }
 
-fn ticket_alert(line: Int, chart: Str, subgroup: Int, measurements: Str) -> Text {
-  saved_alert(chart, subgroup, "Center line: 10.00\nSigma: 0.10", measurements)
-    .replace("line3@", "line{line}@")
-    .replace("<{chart.lower_ascii()}", "<{chart.lower_ascii()}-")
-}
-
 test "a mistaken shift is forgotten, and its number isn't used again" with scenarios {
-  first = ticket_alert(3, "Bore", 101, "10.01, 10.03") + ticket_alert(3, "Bore", 102, "9.94, 9.96")
-  wrong = ticket_alert(9, "Length", 1, "9.97, 9.99")
-    + ticket_alert(9, "Length", 2, "10.04, 10.06")
-    + ticket_alert(9, "Length", 3, "10.24, 10.26")
-  third =
-    ticket_alert(3, "Bore", 103, "10.03, 10.05") + ticket_alert(3, "Bore", 104, "10.22, 10.24")
-  fourth = ticket_alert(9, "Length", 1, "9.97, 9.99")
-    + ticket_alert(9, "Length", 4, "10.26, 10.28")
-    + ticket_alert(3, "Bore", 105, "10.21, 10.23")
+  first = bore(101, "10.01, 10.03") + bore(102, "9.94, 9.96")
+  from_line9 = [
+    (1, "9.97, 9.99"),
+    (2, "10.04, 10.06"),
+    (3, "10.24, 10.26"),
+    (4, "10.26, 10.28"),
+  ].map(((number, list)) => {
+    alert_email(list, sender: "line9", chart: "Length", subgroup: number, id: "length{number}")
+  })
+
+  wrong = from_line9[..3].join("")
+  third = bore(103, "10.03, 10.05") + bore(104, "10.22, 10.24")
+  fourth = from_line9[0] + from_line9[3] + bore(105, "10.21, 10.23")
   quiet = "on 1 chart, 0 unreadable. 0 signals.\n"
   report = """
     Rule 2: two of three beyond 2 sigma, above the center line, on Bore from line3@plant.example
@@ -1131,7 +1116,7 @@ test "the points are worded as in the summary, and numbers go on when no shift i
     with scenarios {
   (count, words) = each((0, "0 points"), (1, "1 point"), (1000, "1,000 points"))
   with_shifts(() => {
-    expect run_shift("-", input: email("ERR") + email("0").repeat(count)).stdout
+    expect run_shift("-", input: in_sigmas("ERR") + in_sigmas("0").repeat(count)).stdout
       .contains(": {words} on ")
     expect run_shift("--forget 1")
       == CommandResult { stdout: "Forgot shift 1, which had {words}.\n" }
@@ -1197,7 +1182,7 @@ test "--forget needs just a history and a whole number, and other commands need 
 }
 
 test "whatever is forgotten, the reports that stand have just the plain model's signals" (
-  stretches: Stretches,
+  stretches: model.Stretches,
   cuts: model.Cuts,
   forgets: model.Forgets,
 ) with scenarios {

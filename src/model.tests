@@ -15,6 +15,7 @@ pub type Message = mean(Source, HalfSigmas) | junk
 // Repeating one or two messages makes the long runs that rules 3 and 4 need.
 pub type Repeats = Int where 1 <= it <= 9
 pub type Stretch = (Message, Message?, Repeats)
+pub type Stretches = List<Stretch> where it.size <= 8
 
 pub fn messages_of(stretches: [Stretch]) -> List<Message> {
   var messages = List<Message>()
