@@ -1,7 +1,7 @@
-// These tests run the real main on a simulated machine.
+// These tests, and those in command/, run the real main on a simulated machine.
 import codec
 import extra/mbox
-import server/scenarios { CommandResult, check_all_or_nothing, check_concurrent, run_command }
+import server/scenarios { CommandResult, run_command }
 import ./alert
 import ./emails as splitting
 import ./model
@@ -24,7 +24,11 @@ const example_report = """
 
   """
 
-fn with_tool(scene: fn()) { scenarios.run(main, autostart: false, scene) }
+pub fn with_files(files: [(Str, [u8])], scene: fn()) {
+  scenarios.run(main, autostart: false, files: files, scene)
+}
+
+pub fn with_tool(scene: fn()) { with_files([], scene) }
 
 test "the README's example" with scenarios {
   with_tool(() => {
@@ -805,435 +809,5 @@ test "a file that's missing or isn't an mbox exits with 2" with scenarios {
     }
 
     expect run_command("").exit_code == 2
-  })
-}
-
-// The charts of the shifts below.
-fn bore(subgroup: Int, measurements: Str) -> Text {
-  alert_email(
-    measurements,
-    chart: "Bore",
-    subgroup: subgroup,
-    id: "bore{subgroup}",
-    center_line: "10.00",
-    sigma: "0.10",
-  )
-}
-
-fn length(subgroup: Int, measurements: Str) -> Text {
-  alert_email(
-    measurements,
-    chart: "Length",
-    subgroup: subgroup,
-    id: "length{subgroup}",
-    center_line: "50.0",
-    sigma: "0.5",
-  )
-}
-
-const days = bore(101, "10.04, 10.06")
-  + bore(102, "10.02, 10.04")
-  + length(7, "48.7, 48.9")
-  + bore(103, "10.09, 10.11")
-  + bore(104, "10.05, 10.07")
-  + bore(105, "10.24, 10.26")
-
-const evening = bore(105, "10.24, 10.26")
-  + bore(106, "10.21, 10.23")
-  + bore(107, "10.01, 10.03")
-  + bore(108, "10.26, 10.28")
-  + bore(109, "10.23, ERR")
-
-const night = bore(109, "10.23, 10.25") + length(8, "48.8, 49.0") + bore(110, "10.03, 10.05")
-const morning = bore(111, "10.06, 10.08")
-
-const days_report = "6 messages: 6 points on 2 charts, 0 unreadable. 0 signals.\n"
-const morning_report = "1 message: 1 point on 1 chart, 0 unreadable. 0 signals.\n"
-
-const evening_report = """
-  Rule 2: two of three beyond 2 sigma, above the center line, on Bore from line3@plant.example
-    shift 1, message 6, subgroup 105: mean 10.25 (center line 10, sigma 0.1)
-    message 2, subgroup 106: mean 10.22 (center line 10, sigma 0.1)
-
-  Rule 4: eight in a row, above the center line, on Bore from line3@plant.example
-    shift 1, message 1, subgroup 101: mean 10.05 (center line 10, sigma 0.1)
-    shift 1, message 2, subgroup 102: mean 10.03 (center line 10, sigma 0.1)
-    shift 1, message 4, subgroup 103: mean 10.1 (center line 10, sigma 0.1)
-    shift 1, message 5, subgroup 104: mean 10.06 (center line 10, sigma 0.1)
-    shift 1, message 6, subgroup 105: mean 10.25 (center line 10, sigma 0.1)
-    message 2, subgroup 106: mean 10.22 (center line 10, sigma 0.1)
-    message 3, subgroup 107: mean 10.02 (center line 10, sigma 0.1)
-    message 4, subgroup 108: mean 10.27 (center line 10, sigma 0.1)
-
-  Unreadable emails
-    message 1, "Bore 105": a copy of shift 1, message 6
-    message 5, "Bore 109": Measurements has "ERR" where a number should be
-
-  5 messages: 3 points on 1 chart, 2 unreadable. 2 signals.
-
-  """
-
-const night_report = """
-  Rule 2: two of three beyond 2 sigma, above the center line, on Bore from line3@plant.example
-    shift 2, message 4, subgroup 108: mean 10.27 (center line 10, sigma 0.1)
-    message 1, subgroup 109: mean 10.24 (center line 10, sigma 0.1)
-
-  Rule 3: four of five beyond 1 sigma, above the center line, on Bore from line3@plant.example
-    shift 1, message 6, subgroup 105: mean 10.25 (center line 10, sigma 0.1)
-    shift 2, message 2, subgroup 106: mean 10.22 (center line 10, sigma 0.1)
-    shift 2, message 4, subgroup 108: mean 10.27 (center line 10, sigma 0.1)
-    message 1, subgroup 109: mean 10.24 (center line 10, sigma 0.1)
-
-  Rule 2: two of three beyond 2 sigma, below the center line, on Length from line3@plant.example
-    shift 1, message 3, subgroup 7: mean 48.8 (center line 50, sigma 0.5)
-    message 2, subgroup 8: mean 48.9 (center line 50, sigma 0.5)
-
-  3 messages: 3 points on 2 charts, 0 unreadable. 3 signals.
-
-  """
-
-fn with_shifts(scene: fn()) {
-  files: List<(Str, [u8])> = [
-    ("days.mbox", days),
-    ("evening.mbox", evening),
-    ("night.mbox", night),
-    ("morning.mbox", morning),
-  ]
-  scenarios.run(main, autostart: false, files: files, scene)
-}
-
-fn run_shift(arguments: Str, input: Str = "") -> CommandResult {
-  run_command("--history line3.history {arguments}", input: input)
-}
-
-fn saved_history() -> List<u8>? { scenarios.read_file_bytes("line3.history") }
-
-test "runs carry on from one shift to the next" with scenarios {
-  with_shifts(() => {
-    expect run_shift("days.mbox")
-      == CommandResult { stdout: days_report + "Recorded as shift 1.\n" }
-    expect run_shift("evening.mbox")
-      == CommandResult { exit_code: 1, stdout: evening_report + "Recorded as shift 2.\n" }
-    expect run_shift("--preview night.mbox")
-      == CommandResult { exit_code: 1, stdout: night_report + "Preview: not recorded.\n" }
-    expect run_shift("night.mbox")
-      == CommandResult { exit_code: 1, stdout: night_report + "Recorded as shift 3.\n" }
-
-    before = saved_history()
-    expect run_shift("-", input: evening)
-      == CommandResult { exit_code: 1, stdout: evening_report + "Already recorded as shift 2.\n" }
-    expect run_shift("days.mbox")
-      == CommandResult { stdout: days_report + "Already recorded as shift 1.\n" }
-    expect run_shift("missing.mbox") == CommandResult {
-      exit_code: 2,
-      stderr: "runrules: \"missing.mbox\": no such file or folder\n",
-    }
-
-    expect saved_history() == before
-
-    expect run_command("--history days.mbox morning.mbox") == CommandResult {
-      exit_code: 2,
-      stderr: "runrules: can't use the history \"days.mbox\": it's some other kind of file\n",
-    }
-
-    expect scenarios.read_file("days.mbox") == days
-    expect run_shift("morning.mbox")
-      == CommandResult { stdout: morning_report + "Recorded as shift 4.\n" }
-  })
-}
-
-test "shift by shift, the whole output and the exit code match a plain model's" (
-  stretches: model.Stretches,
-  cuts: model.Cuts,
-) with scenarios {
-  messages = model.messages_of(stretches)
-  ends = model.shift_ends(messages.size, cuts)
-  with_tool(() => {
-    for at, file in model.mboxes(messages, ends) {
-      report = model.shift_report(messages, ends, at + 1)
-      exit_code: u8 = if report.ends_with(" 0 unreadable. 0 signals.\n") { 0 } else { 1 }
-      scenarios.write_file("shift.mbox", file)
-      before = saved_history()
-      expect run_shift("--preview shift.mbox")
-        == CommandResult { exit_code, stdout: "{report}Preview: not recorded.\n" }
-      expect saved_history() == before
-      expect run_shift("shift.mbox")
-        == CommandResult { exit_code, stdout: "{report}Recorded as shift {at + 1}.\n" }
-      expect run_shift("--preview shift.mbox")
-        == CommandResult { exit_code, stdout: "{report}Already recorded as shift {at + 1}.\n" }
-    }
-  })
-}
-
-test "an mbox that can't be read doesn't create a history" with scenarios {
-  with_shifts(() => {
-    result = run_shift(each("missing.mbox", "-"), input: "Sigma: 1\n")
-    expect result.exit_code == 2 and result.stdout == "" and saved_history() is none
-  })
-}
-
-test "a history that's empty, cut short or changed is refused and left alone" with scenarios {
-  with_shifts(() => {
-    _ = run_shift("days.mbox")
-    whole = saved_history() else panic("the shift was recorded")
-    var changed = copy whole
-    changed[whole.size / 2] ^= 1
-    (file, reason) = each(
-      (List<u8>(), "it's empty"),
-      (copy whole[..whole.size - 1], "it's damaged or cut short"),
-      (changed, "it's damaged or cut short"),
-    )
-
-    scenarios.write_file("line3.history", file)
-    expect run_shift(each("days.mbox", "evening.mbox", "--preview evening.mbox", "--forget 1"))
-      == CommandResult {
-        exit_code: 2,
-        stderr: "runrules: can't use the history \"line3.history\": {reason}\n",
-      }
-
-    expect saved_history() == file
-  })
-}
-
-test "a history in a missing folder gives no report, even in a preview" with scenarios {
-  preview = each("", "--preview ")
-  with_shifts(() => {
-    expect run_command("--history nowhere/line3.history {preview}days.mbox") == CommandResult {
-      exit_code: 2,
-      stderr: "runrules: can't use the history \"nowhere/line3.history\": no such file or folder\n",
-    }
-  })
-}
-
-test "a preview needs a history" with scenarios {
-  with_shifts(() => {
-    result = run_command("--preview days.mbox")
-    expect result.exit_code == 2 and result.stdout == ""
-    expect result.stderr.contains("--preview needs --history")
-  })
-}
-
-test "a full disk or a history that may not be read gives no report" with scenarios {
-  with_shifts(() => {
-    _ = run_shift("days.mbox")
-    before = saved_history()
-    is_full = each(true, false)
-    scenarios.main_host().edit_disk(disk => {
-      if is_full { disk.free_bytes = 0 } else { disk.denied = ["line3.history"] }
-    })
-
-    result =
-      run_shift(if is_full { "night.mbox" } else { each("night.mbox", "--preview night.mbox") })
-    expect result.exit_code == 2 and result.stdout == ""
-    expect result.stderr.starts_with("runrules: can't use the history ")
-
-    scenarios.main_host().edit_disk(disk => disk.denied = [])
-    expect saved_history() == before
-  })
-}
-
-test "whatever fails, the history is as it was or has the whole shift" with scenarios {
-  set_time_limit(120s)
-  with_shifts(() => {
-    if each(false, true) { _ = run_shift("days.mbox") }
-
-    // This shift has no findings, so a run that says `Recorded` exits with 0, and has to last.
-    check_all_or_nothing("--history line3.history morning.mbox", reads: [
-      "--history line3.history --preview morning.mbox",
-      "--history line3.history --preview evening.mbox",
-    ])
-  })
-}
-
-table Concurrent | arguments: Str {
-  evening        | "--history line3.history evening.mbox"
-  night          | "--history line3.history night.mbox"
-  preview        | "--history line3.history --preview night.mbox"
-  forget         | "--history line3.history --forget 1"
-}
-
-test "two runs at once act as if one ran after the other" with scenarios {
-  set_time_limit(120s)
-  with_shifts(() => {
-    if each(false, true) { _ = run_shift("days.mbox") }
-    check_concurrent(each(Concurrent.all).arguments, each(Concurrent.all).arguments)
-  })
-}
-
-test "a mistaken shift is forgotten, and its number isn't used again" with scenarios {
-  first = bore(101, "10.01, 10.03") + bore(102, "9.94, 9.96")
-  from_line9 = [
-    (1, "9.97, 9.99"),
-    (2, "10.04, 10.06"),
-    (3, "10.24, 10.26"),
-    (4, "10.26, 10.28"),
-  ].map(((number, list)) => {
-    alert_email(list, sender: "line9", chart: "Length", subgroup: number, id: "length{number}")
-  })
-
-  wrong = from_line9[..3].join("")
-  third = bore(103, "10.03, 10.05") + bore(104, "10.22, 10.24")
-  fourth = from_line9[0] + from_line9[3] + bore(105, "10.21, 10.23")
-  quiet = "on 1 chart, 0 unreadable. 0 signals.\n"
-  report = """
-    Rule 2: two of three beyond 2 sigma, above the center line, on Bore from line3@plant.example
-      shift 3, message 2, subgroup 104: mean 10.23 (center line 10, sigma 0.1)
-      message 3, subgroup 105: mean 10.22 (center line 10, sigma 0.1)
-
-    3 messages: 3 points on 2 charts, 0 unreadable. 1 signal.
-
-    """
-  with_tool(() => {
-    expect run_shift("-", input: first)
-      == CommandResult { stdout: "2 messages: 2 points {quiet}Recorded as shift 1.\n" }
-    expect run_shift("-", input: wrong)
-      == CommandResult { stdout: "3 messages: 3 points {quiet}Recorded as shift 2.\n" }
-    expect run_shift("-", input: third)
-      == CommandResult { stdout: "2 messages: 2 points {quiet}Recorded as shift 3.\n" }
-    expect run_shift("--forget 2")
-      == CommandResult { stdout: "Forgot shift 2, which had 3 points.\n" }
-    expect_not_forgotten("2", "it's forgotten already")
-    expect run_shift("-", input: fourth)
-      == CommandResult { exit_code: 1, stdout: report + "Recorded as shift 4.\n" }
-    expect run_shift("--forget 4")
-      == CommandResult { stdout: "Forgot shift 4, which had 3 points.\n" }
-    expect run_shift("-", input: fourth)
-      == CommandResult { exit_code: 1, stdout: report + "Recorded as shift 5.\n" }
-    expect run_shift("-", input: third)
-      == CommandResult { stdout: "2 messages: 2 points {quiet}Already recorded as shift 3.\n" }
-  })
-}
-
-fn expect_not_forgotten(number: Str, reason: Str) {
-  before = saved_history()
-  start = "runrules: can't use the history \"line3.history\": shift {number} can't be forgotten"
-  expect run_shift("--forget {number}")
-    == CommandResult { exit_code: 2, stderr: "{start}, as {reason}\n" }
-  expect saved_history() == before
-}
-
-test "the points are worded as in the summary, and numbers go on when no shift is left"
-    with scenarios {
-  (count, words) = each((0, "0 points"), (1, "1 point"), (1000, "1,000 points"))
-  with_shifts(() => {
-    expect run_shift("-", input: in_sigmas("ERR") + in_sigmas("0").repeat(count)).stdout
-      .contains(": {words} on ")
-    expect run_shift("--forget 1")
-      == CommandResult { stdout: "Forgot shift 1, which had {words}.\n" }
-    expect run_shift("days.mbox")
-      == CommandResult { stdout: days_report + "Recorded as shift 2.\n" }
-  })
-}
-
-test "a shift that can't be forgotten is refused with the reason, and the advice works"
-    with scenarios {
-  advice = "To take it out, first forget the later shifts, newest first. Then run them again."
-  with_shifts(() => {
-    for name in ["days", "evening", "night"] { _ = run_shift("{name}.mbox") }
-    for number in ["0", "4", "99999999999999999999"] {
-      expect_not_forgotten(number, "it was never recorded")
-    }
-
-    expect_not_forgotten("1", "shift 2 has copies of its alerts, and they'd be lost. {advice}")
-    expect_not_forgotten("2", "a later shift would have had other signals without it. {advice}")
-
-    for number in [3, 2, 1] { expect run_shift("--forget {number}").exit_code == 0 }
-    expect run_shift("evening.mbox").stdout
-      == run_command("evening.mbox").stdout + "Recorded as shift 4.\n"
-  })
-}
-
-test "forgetting doesn't create a missing history" with scenarios {
-  name = each("line3.history", "nowhere/line3.history")
-  with_tool(() => {
-    expect run_command("--history {name} --forget 1") == CommandResult {
-      exit_code: 2,
-      stderr: "runrules: can't use the history \"{name}\": no such file or folder\n",
-    }
-
-    expect scenarios.read_file_bytes(name) is none
-  })
-}
-
-table Misuse    | arguments: Str                                 | message: Str {
-  no_history    | "--forget 1"                                   | "--forget needs --history"
-  with_mbox     | "--history line3.history --forget 1 days.mbox" | "--forget can't be given with an mbox"
-  with_input    | "--history line3.history --forget 1 -"         | "--forget can't be given with an mbox"
-  with_preview  | "--history line3.history --forget 1 --preview" | "--forget can't be given with --preview"
-  word          | "--history line3.history --forget one"         | "--forget: has to be a whole number"
-  fraction      | "--history line3.history --forget 1.5"         | "--forget: has to be a whole number"
-  negative      | "--history line3.history --forget -1"          | "--forget: has to be a whole number"
-  no_number     | "--history line3.history --forget"             | "--forget needs a value"
-  no_mbox       | "--history line3.history"                      | "too few arguments for MBOX"
-  empty_preview | "--history line3.history --preview"            | "too few arguments for MBOX"
-}
-
-test "--forget needs just a history and a whole number, and other commands need an mbox"
-    with scenarios {
-  misuse = each(Misuse.all)
-  with_shifts(() => {
-    _ = run_shift("days.mbox")
-    before = saved_history()
-    result = run_command(misuse.arguments)
-    expect result.exit_code == 2 and result.stdout == ""
-    expect result.stderr.starts_with("runrules: {misuse.message}")
-    expect saved_history() == before
-  })
-}
-
-test "whatever is forgotten, the reports that stand have just the plain model's signals" (
-  stretches: model.Stretches,
-  cuts: model.Cuts,
-  forgets: model.Forgets,
-) with scenarios {
-  var messages = model.messages_of(stretches)
-  ends = model.shift_ends(messages.size, cuts)
-  files = model.mboxes(messages, ends)
-  var filed = Map<Int, Text>()
-  with_tool(() => {
-    for at, file in files {
-      report = model.shift_report(messages, ends, at + 1)
-      expect run_shift("-", input: file).stdout == "{report}Recorded as shift {at + 1}.\n"
-      filed[at + 1] = report
-
-      for number in model.due_after(at + 1, forgets) {
-        without = model.without_shift(messages, ends, number)
-        can_go = filed.has(number) and filed.all((shift, text) => {
-          shift == number or text == model.shift_report(without, ends, shift)
-        })
-
-        before = saved_history()
-        result = run_shift("--forget {number}")
-        if can_go {
-          expect result == CommandResult { stdout: model.forgot_line(messages, ends, number) }
-          _ = filed.swap_remove(number)
-          messages = without
-        } else {
-          expect result.exit_code == 2 and result.stdout == "" and saved_history() == before
-        }
-      }
-    }
-  })
-}
-
-test "whatever fails, the history is as it was or lacks just the forgotten shift" with scenarios {
-  set_time_limit(120s)
-  with_shifts(() => {
-    for name in ["days", "morning"] { _ = run_shift("{name}.mbox") }
-    check_all_or_nothing("--history line3.history --forget {each(1, 2)}", reads: [
-      "--history line3.history --preview days.mbox",
-      "--history line3.history --preview morning.mbox",
-    ])
-  })
-}
-
-test "a shift isn't said to be forgotten if the disk is full" with scenarios {
-  with_shifts(() => {
-    _ = run_shift("days.mbox")
-    before = saved_history()
-    scenarios.main_host().edit_disk(disk => disk.free_bytes = 0)
-    result = run_shift("--forget 1")
-    expect result.exit_code == 2 and result.stdout == "" and saved_history() == before
-    expect result.stderr.starts_with("runrules: can't use the history ")
   })
 }
