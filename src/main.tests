@@ -4,8 +4,7 @@ import extra/mbox
 import server/scenarios { CommandResult, run_command }
 import ./alert
 import ./emails as splitting
-import ./model
-import ./samples { alert_email, in_sigmas, separator, unnumbered_signals, usual_header }
+import ./samples { alert_email, in_sigmas, separator, usual_header }
 
 const example: [u8] = embed "../examples/shift.mbox"
 
@@ -30,6 +29,17 @@ pub fn with_files(files: [(Str, [u8])], scene: fn()) {
 
 pub fn with_tool(scene: fn()) { with_files([], scene) }
 
+pub fn expect_findings(emails: [Text], report: Str) {
+  with_tool(() => {
+    expect run_command("-", input: emails.join(""))
+      == CommandResult { exit_code: 1, stdout: report }
+  })
+}
+
+pub fn summary_of(input: Str) -> Text {
+  run_command("-", input: input).stdout.lines().last() else "no report"
+}
+
 test "the README's example" with scenarios {
   with_tool(() => {
     scenarios.write_file("shift.mbox", example)
@@ -46,328 +56,6 @@ test "a shift that's in control, or empty, exits with 0" with scenarios {
   })
 }
 
-test "the file's order counts and dates don't, and each point has its own limits" with scenarios {
-  input = in_sigmas("-2.5", "X-Chart: Bore\nDate: Thu, 7 Jan 2027 09:00:00 +0000") + alert_email(
-    "-5",
-    sender: "a",
-    center_line: "0",
-    sigma: "2",
-    header: "X-Chart: Bore\nDate: Thu, 7 Jan 2027 08:00:00 +0000",
-  )
-  expected = """
-    Rule 2: two of three beyond 2 sigma, below the center line, on Bore from a@plant.example
-      message 1: mean -2.5 (center line 0, sigma 1)
-      message 2: mean -5 (center line 0, sigma 2)
-
-    2 messages: 2 points on 1 chart, 0 unreadable. 1 signal.
-
-    """
-  with_tool(() => {
-    expect run_command("-", input: input) == CommandResult { exit_code: 1, stdout: expected }
-  })
-}
-
-test "every signal is printed with its rule and all of its subgroups" with scenarios {
-  means = ["3.5", "1.5", "0.5", "2.5", "2.1", "0.1", "0.2", "0.3", "-1.1", "-1.2", "-1.3", "-4"]
-  var input = ""
-  for at, mean in means { input.add(in_sigmas(mean, "X-Subgroup: S{at + 1}")) }
-
-  expected = """
-    Rule 1: one point beyond 3 sigma, above the center line, on the chart from a@plant.example
-      message 1, subgroup S1: mean 3.5 (center line 0, sigma 1)
-
-    Rule 2: two of three beyond 2 sigma, above the center line, on the chart from a@plant.example
-      message 4, subgroup S4: mean 2.5 (center line 0, sigma 1)
-      message 5, subgroup S5: mean 2.1 (center line 0, sigma 1)
-
-    Rule 3: four of five beyond 1 sigma, above the center line, on the chart from a@plant.example
-      message 1, subgroup S1: mean 3.5 (center line 0, sigma 1)
-      message 2, subgroup S2: mean 1.5 (center line 0, sigma 1)
-      message 4, subgroup S4: mean 2.5 (center line 0, sigma 1)
-      message 5, subgroup S5: mean 2.1 (center line 0, sigma 1)
-
-    Rule 4: eight in a row, above the center line, on the chart from a@plant.example
-      message 1, subgroup S1: mean 3.5 (center line 0, sigma 1)
-      message 2, subgroup S2: mean 1.5 (center line 0, sigma 1)
-      message 3, subgroup S3: mean 0.5 (center line 0, sigma 1)
-      message 4, subgroup S4: mean 2.5 (center line 0, sigma 1)
-      message 5, subgroup S5: mean 2.1 (center line 0, sigma 1)
-      message 6, subgroup S6: mean 0.1 (center line 0, sigma 1)
-      message 7, subgroup S7: mean 0.2 (center line 0, sigma 1)
-      message 8, subgroup S8: mean 0.3 (center line 0, sigma 1)
-
-    Rule 1: one point beyond 3 sigma, below the center line, on the chart from a@plant.example
-      message 12, subgroup S12: mean -4 (center line 0, sigma 1)
-
-    Rule 3: four of five beyond 1 sigma, below the center line, on the chart from a@plant.example
-      message 9, subgroup S9: mean -1.1 (center line 0, sigma 1)
-      message 10, subgroup S10: mean -1.2 (center line 0, sigma 1)
-      message 11, subgroup S11: mean -1.3 (center line 0, sigma 1)
-      message 12, subgroup S12: mean -4 (center line 0, sigma 1)
-
-    12 messages: 12 points on 1 chart, 0 unreadable. 6 signals.
-
-    """
-  with_tool(() => {
-    expect run_command("-", input: input) == CommandResult { exit_code: 1, stdout: expected }
-  })
-}
-
-test "the whole report and the exit code match a plain model's" (stretches: model.Stretches)
-    with scenarios {
-  messages = model.messages_of(stretches)
-  is_quiet = model.signals(messages).is_empty() and not messages.has(:junk)
-  with_tool(() => {
-    expect run_command("-", input: model.emails(messages).join(""))
-      == CommandResult { exit_code: if is_quiet { 0 } else { 1 }, stdout: model.report(messages) }
-  })
-}
-
-test "charts that differ in their name or their sender don't share a run" with scenarios {
-  other = each("X-Chart: Depth", "Subject: No name", "X-Chart: Bore\nFrom: b@plant.example")
-  input = in_sigmas("2.5", "X-Chart: Bore")
-    + in_sigmas("2.6", other)
-    + in_sigmas("0", other)
-    + in_sigmas("2.7", "X-Chart: Bore")
-  expected = """
-    Rule 2: two of three beyond 2 sigma, above the center line, on Bore from a@plant.example
-      message 1: mean 2.5 (center line 0, sigma 1)
-      message 4: mean 2.7 (center line 0, sigma 1)
-
-    4 messages: 4 points on 2 charts, 0 unreadable. 1 signal.
-
-    """
-  with_tool(() => {
-    expect run_command("-", input: input) == CommandResult { exit_code: 1, stdout: expected }
-  })
-}
-
-fn expect_findings(emails: [Text], report: Str) {
-  with_tool(() => {
-    expect run_command("-", input: emails.join(""))
-      == CommandResult { exit_code: 1, stdout: report }
-  })
-}
-
-test "an alert that's saved twice doesn't raise a signal" with scenarios {
-  saved = alert_email("10.24, 10.26", subgroup: 101, id: "a")
-  report = """
-    Unreadable emails
-      message 2, "Subgroup 101": a copy of message 1
-
-    2 messages: 1 point on 1 chart, 1 unreadable. 0 signals.
-
-    """
-  expect_findings([saved, saved], report)
-}
-
-test "copies neither join a run nor break it" with scenarios {
-  emails = [
-    alert_email("10.25", subgroup: 101, id: "a"),
-    alert_email("10.0", subgroup: 102, id: "b"),
-    alert_email("10.0", subgroup: 102, id: "b").replace("From: ", "Status: RO\nFrom: "),
-    alert_email("10.250", subgroup: 101, id: "a", sigma: "0.10"),
-    alert_email("10.0", subgroup: 102, id: "b"),
-    alert_email("10.27", subgroup: 103, id: "c"),
-  ]
-  report = """
-    Rule 2: two of three beyond 2 sigma, above the center line, on the chart from line3@plant.example
-      message 1, subgroup 101: mean 10.25 (center line 10, sigma 0.1)
-      message 6, subgroup 103: mean 10.27 (center line 10, sigma 0.1)
-
-    Unreadable emails
-      message 3, "Subgroup 102": a copy of message 2
-      message 4, "Subgroup 101": a copy of message 1
-      message 5, "Subgroup 102": a copy of message 2
-
-    6 messages: 3 points on 1 chart, 3 unreadable. 1 signal.
-
-    """
-  expect_findings(emails, report)
-}
-
-test "a Message-ID that's reused or missing doesn't make a copy" with scenarios {
-  without_id = alert_email("10.22", sender: "line4", subgroup: 7)
-  emails = [
-    alert_email("10.25", subgroup: 101, id: "a"),
-    alert_email("10.25", subgroup: 102, id: "a"),
-    alert_email("10.01", subgroup: 102, id: "a"),
-    alert_email("10.25", chart: "Bore", subgroup: 101, id: "a"),
-    without_id,
-    without_id,
-  ]
-  report = """
-    Rule 2: two of three beyond 2 sigma, above the center line, on the chart from line3@plant.example
-      message 1, subgroup 101: mean 10.25 (center line 10, sigma 0.1)
-      message 2, subgroup 102: mean 10.25 (center line 10, sigma 0.1)
-
-    Rule 2: two of three beyond 2 sigma, above the center line, on the chart from line4@plant.example
-      message 5, subgroup 7: mean 10.22 (center line 10, sigma 0.1)
-      message 6, subgroup 7: mean 10.22 (center line 10, sigma 0.1)
-
-    6 messages: 6 points on 3 charts, 0 unreadable. 2 signals.
-
-    """
-  expect_findings(emails, report)
-}
-
-test "a whole alert after a damaged save is a point, even if it's marked as deleted"
-    with scenarios {
-  whole = alert_email("10.41, 10.43", subgroup: 101, id: "a")
-  emails = [
-    alert_email("10.41, ERR", subgroup: 101, id: "a"),
-    whole.replace("From: ", "X-Status: D\nFrom: "),
-    whole,
-  ]
-  report = """
-    Rule 1: one point beyond 3 sigma, above the center line, on the chart from line3@plant.example
-      message 2, subgroup 101: mean 10.42 (center line 10, sigma 0.1)
-
-    Unreadable emails
-      message 1, "Subgroup 101": Measurements has "ERR" where a number should be
-      message 3, "Subgroup 101": a copy of message 2
-
-    3 messages: 1 point on 1 chart, 2 unreadable. 1 signal.
-
-    """
-  expect_findings(emails, report)
-}
-
-type Copies = List<(u8, u8)> where 1 <= it.size <= 8
-
-test "copies of alerts, anywhere after them, don't change the signals" (
-  stretches: model.Stretches,
-  copies: Copies,
-) with scenarios {
-  emails = model.emails(model.messages_of(stretches))
-  if emails.is_empty() { return }
-
-  var with_copies = copy emails
-  for (original, distance) in copies {
-    at = Int(original) % with_copies.size
-    with_copies.insert(at + 1 + Int(distance) % (with_copies.size - at), with_copies[at])
-  }
-
-  with_tool(() => {
-    expect unnumbered_signals(run_command("-", input: with_copies.join("")).stdout)
-      == unnumbered_signals(run_command("-", input: emails.join("")).stdout)
-  })
-}
-
-// Each save differs from the one before in at most one thing, so that many are copies or nearly so.
-type Change =
-  | id(model.Id)
-  | source(model.Source)
-  | label(model.Label?)
-  | center_line(model.Limit)
-  | sigma(model.Limit)
-  | readings(model.Readings)
-  | zeros(model.Zeros)
-
-fn saves_of(changes: [Change]) -> List<model.Save> {
-  var save = model.Save {}, saves: List<model.Save> = [save]
-  for change in changes {
-    match change {
-      :id(id) => save.id = id
-      :source(source) => save.source = source
-      :label(label) => save.label = label
-      :center_line(center_line) => save.center_line = center_line
-      :sigma(sigma) => save.sigma = sigma
-      :readings(readings) => save.readings = readings
-      :zeros(zeros) => save.zeros = zeros
-    }
-
-    saves.push(save)
-  }
-
-  saves
-}
-
-type Changes = List<Change> where it.size <= 30
-
-test "just the alerts that repeat an earlier one are listed, as copies of the first" (
-  changes: Changes,
-) with scenarios {
-  saves = saves_of(changes)
-  var file = "", expected = List<Text>()
-  for at, save in saves {
-    file.add(save.email("Save {at + 1}"))
-    if saves[..at].find_where(earlier => save.repeats(earlier)) is some(first) {
-      expected.push("  message {at + 1}, \"Save {at + 1}\": a copy of message {first + 1}")
-    }
-  }
-
-  with_tool(() => {
-    output = run_command("-", input: file).stdout
-    expect output.lines().filter(line => line.has('"')).join("\n") == expected.join("\n")
-    expect output.contains(": {saves.size - expected.size} point")
-  })
-}
-
-test "one reading with a comma in it isn't taken for two" with scenarios {
-  in_header = separator("line3")
-    + "From: line3@plant.example\nSubject: Subgroup 103\n"
-    + "X-Center-Line: 1200\nX-Sigma: 5\nX-Measurements: 1.201,5\n\nSee the header.\n\n"
-  emails = [
-    alert_email("10,1", subgroup: 101),
-    alert_email("1,201.5", subgroup: 102, center_line: "1200", sigma: "5"),
-    in_header,
-    alert_email("10.1,10.7", subgroup: 104),
-    alert_email("9,10,11", subgroup: 105),
-    alert_email("9, 11", subgroup: 106),
-  ]
-  report = """
-    Rule 1: one point beyond 3 sigma, above the center line, on the chart from line3@plant.example
-      message 4, subgroup 104: mean 10.4 (center line 10, sigma 0.1)
-
-    Unreadable emails
-      message 1, "Subgroup 101": Measurements has "10,1", which may be one number
-      message 2, "Subgroup 102": Measurements has "1,201.5", which may be one number
-      message 3, "Subgroup 103": Measurements has "1.201,5", which may be one number
-
-    6 messages: 3 points on 1 chart, 3 unreadable. 1 signal.
-
-    """
-  expect_findings(emails, report)
-}
-
-test "a list that's wrapped after a comma is read if its numbers have decimal points"
-    with scenarios {
-  report = """
-    Rule 1: one point beyond 3 sigma, above the center line, on the chart from line3@plant.example
-      message 1, subgroup 101: mean 10.55 (center line 10, sigma 0.1)
-
-    Unreadable emails
-      message 2, "Subgroup 102": Measurements has "10,4" where a number should be
-
-    2 messages: 1 point on 1 chart, 1 unreadable. 1 signal.
-
-    """
-  expect_findings(
-    [
-      alert_email("10.4,10.5,\n10.6,10.7", subgroup: 101),
-      alert_email("10,4,\n10,6", subgroup: 102),
-    ],
-    report,
-  )
-}
-
-test "an alert from nobody is still a point" with scenarios {
-  with_tool(() => {
-    expect run_command("-", input: in_sigmas("4").replace(separator("a"), "From \n")).stdout
-        .lines()[0]
-      == "Rule 1: one point beyond 3 sigma, above the center line, on the chart from an unknown sender"
-  })
-}
-
-test "an email can't put control characters in the report" with scenarios {
-  with_tool(() => {
-    expect run_command("-", input: in_sigmas("\u{1B}[2J", "Subject: =?utf-8?Q?a=0ARule_1?=")).stdout
-        .lines()[1]
-      == "  message 1, \"a\u{FFFD}Rule 1\": Measurements has \"\u{FFFD}[2J\" where a number should be"
-  })
-}
-
 test "a Content-Length can't hide the next message" with scenarios {
   rest = "Lunch?\n\n{in_sigmas("1")}"
   input = "{separator("a")}Content-Length: {rest.size - 1}\n\n{rest}{in_sigmas("1")}"
@@ -380,10 +68,6 @@ test "a Content-Length can't hide the next message" with scenarios {
 fn multipart_email(mean: Str) -> Text {
   "{separator("a")}From: a@plant.example\nContent-Type: multipart/mixed; boundary=b\n\n"
     + "--b\n\nCenter line: 0\nSigma: 1\nMeasurements: {mean}\n--b--\n\n"
-}
-
-fn summary_of(input: Str) -> Text {
-  run_command("-", input: input).stdout.lines().last() else "no report"
 }
 
 test "an email isn't lost in the one before it" with scenarios {
@@ -486,76 +170,6 @@ test "that holds at either end of the separator, and in the first email" with sc
     "{high_pair(4, 2, 4)}Unreadable emails\n  message 1: {no_text}\n  message 3: {no_text}\n\n"
       + "4 messages: 2 points on 1 chart, 2 unreadable. 1 signal.\n",
   )
-}
-
-fn quoted_printable_alert(charset: Str, chart: Str) -> Text {
-  header = "From: line3@plant.example\nContent-Type: text/plain; charset={charset}\n"
-    + "Content-Transfer-Encoding: quoted-printable"
-  alert_email("10.25", chart: chart, header: header)
-}
-
-test "two charts' names that aren't valid in their charset don't become one" with scenarios {
-  emails = ["utf-8", "windows-1251"].flat_map(charset => {
-    ["=C4=EB=E8=ED=E0", "=CC=E0=F1=F1=E0"].map(name => quoted_printable_alert(charset, name))
-  })
-
-  report = """
-    Unreadable emails
-      message 1: Chart has a damaged encoding
-      message 2: Chart has a damaged encoding
-
-    4 messages: 2 points on 2 charts, 2 unreadable. 0 signals.
-
-    """
-  expect_findings(emails, report)
-}
-
-test "a bad byte matters in a chart's name in the header, and not on some other line"
-    with scenarios {
-  emails = [
-    quoted_printable_alert("utf-8", "L=C3=A4nge\nTaken at 20 =B0C"),
-    alert_email("10.25", header: "From: line3@plant.example\nX-Chart: =?utf-8?Q?L=E4nge?="),
-    quoted_printable_alert("utf-8", "L=C3=A4nge"),
-  ]
-  report = """
-    Rule 2: two of three beyond 2 sigma, above the center line, on Länge from line3@plant.example
-      message 1: mean 10.25 (center line 10, sigma 0.1)
-      message 3: mean 10.25 (center line 10, sigma 0.1)
-
-    Unreadable emails
-      message 2: Chart has a damaged encoding
-
-    3 messages: 2 points on 1 chart, 1 unreadable. 1 signal.
-
-    """
-  expect_findings(emails, report)
-}
-
-fn header_alert(sigma: Str, measurements: Str, subject_line: Str = "") -> Text {
-  "{separator("line3")}From: line3@plant.example\n{subject_line}X-Center-Line: 10\nX-Sigma: {sigma}\n"
-    + "X-Measurements: =?utf-8?B?{measurements}?=\n\nAlert\n\n"
-}
-
-test "damaged Base64 in an alert's header field makes it unreadable" with scenarios {
-  emails = [
-    header_alert("0.1", "MTAuMCAxMC4wI"),
-    header_alert("0.1", "MTAuMCAxMC4wIDEwLjkgMTAu*Q=="),
-    header_alert("=?utf-8?B?MC4xM?=", "MTAuMCAxMC4wIDEwLjkgMTAuOQ=="),
-    header_alert("0.1", "MTAuMCAxMC4wIDEwLjkgMTAuOQ", "Subject: =?utf-8?B?QWxlcnQhI?=\n"),
-  ]
-  report = """
-    Rule 1: one point beyond 3 sigma, above the center line, on the chart from line3@plant.example
-      message 4: mean 10.45 (center line 10, sigma 0.1)
-
-    Unreadable emails
-      message 1: Measurements has a damaged encoding
-      message 2: Measurements has a damaged encoding
-      message 3: Sigma has a damaged encoding
-
-    4 messages: 1 point on 1 chart, 3 unreadable. 1 signal.
-
-    """
-  expect_findings(emails, report)
 }
 
 type Layout = in_text | in_header | in_multipart | not_an_alert
@@ -747,13 +361,6 @@ test "an appended separator starts an email even among junk" with scenarios {
   with_tool(() => {
     expect listed_as_unreadable(run_command("-", input: "{separator("a")}{junk}\n\n").stdout)
       == ["1", "2"]
-  })
-}
-
-test "an email that's only three header fields is a point" with scenarios {
-  with_tool(() => {
-    expect summary_of("{separator("a")}Centerline:0\nSigma:1\nMeasurements:0\n\n")
-      == "1 message: 1 point on 1 chart, 0 unreadable. 0 signals."
   })
 }
 
