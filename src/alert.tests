@@ -112,7 +112,7 @@ test "a space at the end of a field doesn't join it to a signature or a quotatio
   expect chart_of("{header}\n\n{body}Chart: Bore \n{each("-- ", "> Hi")}\nAnn\n")?.name == "Bore"
 }
 
-test "other line breaks separate measurements, even after a space" {
+test "a line break that flowed text doesn't delete separates measurements, even after a space" {
   header = "Content-Type: text/plain" + each("", "; format=flowed", "; delsp=yes")
   expect summary("{header}\n\nCenter line: 10\nSigma: 0.1\nMeasurements: 10.1 10.2 \n5\n")
     == "25.3/3"

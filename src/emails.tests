@@ -31,7 +31,7 @@ test "an email is found even if the one field that marks its header was cut off"
     == ["a@x|Hi\n", "root|Subject: Al", "b@x|Subject: b\n"]
 }
 
-test "other lines that have From in them don't start an email" {
+test "a line doesn't start an email just for having From in it" {
   text = each(
     "From : b@x\nSubject: b\n",
     "Subject: From line 3\nFrom: b@x\n",

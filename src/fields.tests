@@ -18,7 +18,7 @@ test "fields are found among other lines, however their names are spelled" {
   expect fields.get(:chart) is none
 }
 
-test "each way to list measurements" {
+test "measurements are read in each way that they can be listed" {
   list = each("1.5, 2, -3", "1.5,2,-3", "1.5; 2;-3", "1.5  2\t-3", "1.5, 2,\n-3", "\n 1.5\n 2\n -3")
   ending = each("", "\n", "\n\n4 parts", "\nOperator: 4", "\n-- \nLine 4")
   expect total_and_count(list + ending) == "0.5/3"

@@ -36,7 +36,7 @@ pub fn summary_of(input: Str) -> Text {
   run_command("-", input: input).stdout.lines().last() else "no report"
 }
 
-test "the README's example" with scenarios {
+test "a shift that has signals and an unreadable email exits with 1" with scenarios {
   with_tool(() => {
     scenarios.write_file("shift.mbox", example)
     expect run_command("shift.mbox") == CommandResult { exit_code: 1, stdout: example_report }

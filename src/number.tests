@@ -1,6 +1,6 @@
 fn parsed(text: Str) -> Number { Number.parse(text) else panic("{text} is a number") }
 
-test "each way to write a number" {
+test "a number is read in each way that it can be written" {
   expect parsed("12").text() == "12"
   expect parsed("100").text() == "100"
   expect parsed("+010.50").text() == "10.5"
@@ -13,13 +13,13 @@ test "each way to write a number" {
   expect parsed("10.100000000000000000000001").text() == "10.100000000000000000000001"
 }
 
-test "anything else isn't a number" {
+test "a text that isn't just a decimal number is refused" {
   text =
     each("", "-", ".", "+-1", "-+1", ".-1", "1.2.3", "1,5", "1 5", "5mm", "e5", "1e", "NaN", "inf")
   expect Number.parse(text) is none
 }
 
-test "the limits on the exponent and the digits" {
+test "a number is read up to the limits on its exponent and its digits" {
   expect parsed("1e999").text() == "1" + "0".repeat(999)
   expect parsed("1e-999").places == 999
   expect Number.parse(each("1e1000", "1e-1000", "1e-9223372036854775808")) is none

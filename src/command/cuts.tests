@@ -23,7 +23,7 @@ test "an email that's cut off after a field's name is listed" with scenarios {
   )
 }
 
-test "so is one that's cut off after an indent or X-Sigma, but X-Mailbox-Line splits nothing"
+test "an email that's cut off after an indent or X-Sigma is listed, but X-Mailbox-Line isn't a cut"
     with scenarios {
   start = "{separator("line3")}From: line3@plant.example\n"
   emails = [
@@ -53,7 +53,8 @@ test "an email that's cut off in its separator is listed, and the next keeps its
   )
 }
 
-test "that holds at either end of the separator, and in the first email" with scenarios {
+test "an email that's cut off at either end of its separator is listed, even if it's the first"
+    with scenarios {
   expect_findings(
     [
       separator("line3").trim_end(),

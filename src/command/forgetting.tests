@@ -57,7 +57,7 @@ test "a mistaken shift is forgotten, and its number isn't used again" with scena
   })
 }
 
-test "the points are worded as in the summary, and numbers go on when no shift is left"
+test "--forget counts points as the summary does, and shift numbers go on when none is left"
     with scenarios {
   (count, words) = each((0, "0 points"), (1, "1 point"), (1000, "1,000 points"))
   with_shifts(() => {

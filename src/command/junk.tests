@@ -39,7 +39,8 @@ fn listed_as_unreadable(report: Str) -> List<Text> {
   )
 }
 
-test "such an email can signal, and isn't then listed as unreadable" with scenarios {
+test "an email that's only three header fields can signal, and isn't listed as unreadable"
+    with scenarios {
   input = "{separator("a")}Centerline:0\nSigma:1\nMeasurements:4\n\n{separator("a")}\nLunch?\n\n"
   with_tool(() => {
     output = run_command("-", input: input).stdout
