@@ -56,11 +56,14 @@ test "a file that's missing or isn't an mbox exits with 2" with scenarios {
   with_tool(() => {
     expect run_command("x")
       == CommandResult { exit_code: 2, stderr: "runrules: \"x\": no such file or folder\n" }
-    expect run_command("-", input: "Sigma: 1\n") == CommandResult {
+    not_an_mbox = CommandResult {
       exit_code: 2,
       stderr: "runrules: the file isn't an mbox, because it doesn't begin with a From line that ends in LF or CR LF\n",
     }
 
+    expect run_command("-", input: "Sigma: 1\n") == not_an_mbox
+    scenarios.write_file("readings.csv", "subgroup,mean\n101,10.4\n")
+    expect run_command("readings.csv") == not_an_mbox
     expect run_command("").exit_code == 2
   })
 }

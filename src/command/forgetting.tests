@@ -70,9 +70,10 @@ test "--forget counts points as the summary does, and shift numbers go on when n
   })
 }
 
+const advice = "To take it out, first forget the later shifts, newest first. Then run them again."
+
 test "a shift that can't be forgotten is refused with the reason, and the advice works"
     with scenarios {
-  advice = "To take it out, first forget the later shifts, newest first. Then run them again."
   with_shifts(() => {
     for name in ["days", "evening", "night"] { _ = run_shift("{name}.mbox") }
     for number in ["0", "4", "99999999999999999999"] {
@@ -85,6 +86,31 @@ test "a shift that can't be forgotten is refused with the reason, and the advice
     for number in [3, 2, 1] { expect run_shift("--forget {number}").exit_code == 0 }
     expect run_shift("evening.mbox").stdout
       == run_command("evening.mbox").stdout + "Recorded as shift 4.\n"
+  })
+}
+
+test "of two shifts that share a signal, the later can be forgotten and the earlier can't"
+    with scenarios {
+  report = """
+    Rule 2: two of three beyond 2 sigma, above the center line, on the chart from line3@plant.example
+      shift 1, message 1, subgroup 101: mean 10.25 (center line 10, sigma 0.1)
+      message 1, subgroup 102: mean 10.22 (center line 10, sigma 0.1)
+
+    1 message: 1 point on 1 chart, 0 unreadable. 1 signal.
+    Recorded as shift 2.
+
+    """
+  with_tool(() => {
+    expect run_shift("-", input: alert_email("10.24, 10.26", subgroup: 101, id: "101"))
+      == CommandResult {
+        stdout: "1 message: 1 point on 1 chart, 0 unreadable. 0 signals.\nRecorded as shift 1.\n",
+      }
+
+    expect run_shift("-", input: alert_email("10.21, 10.23", subgroup: 102, id: "102"))
+      == CommandResult { exit_code: 1, stdout: report }
+    expect_not_forgotten("1", "a later shift would have had other signals without it. {advice}")
+    expect run_shift("--forget 2")
+      == CommandResult { stdout: "Forgot shift 2, which had 1 point.\n" }
   })
 }
 

@@ -1,7 +1,75 @@
 // Reading an alert's fields, lists and encodings.
 import server/scenarios
 import ../main { expect_findings, summary_of, with_tool }
-import ../samples { alert_email, separator }
+import ../samples { alert_email, separator, usual_header }
+
+// Line 3's email about a subgroup. `rest` has any more of its header, a blank line and its body.
+fn email_about(subgroup: Int, rest: Str) -> Text {
+  "{separator("line3")}{usual_header("line3", "Subgroup {subgroup}", "{subgroup}")}\n{rest}\n\n"
+}
+
+const limits = "Center line: 10\nSigma: 0.1\n"
+
+test "alerts that were sent in different ways join one run" with scenarios {
+  emails = [
+    email_about(
+      101,
+      "Content-Transfer-Encoding: base64\n\n"
+        + "U3ViZ3JvdXA6IDEwMQpDZW50ZXIgbGluZTogMTAKU2lnbWE6IDAuMQpNZWFzdXJlbWVudHM6IDku\nODQ7IDkuODYK",
+    ),
+    email_about(
+      102,
+      "Content-Type: multipart/alternative; boundary=b\n\n"
+        + "--b\nContent-Type: text/plain\n\nSubgroup: 102\n{limits}Measurements: 9.87 9.89\n"
+        + "--b\nContent-Type: text/html\n\n<pre>\nMeasurements: 11\n</pre>\n--b--",
+    ),
+    email_about(103, "\nSubgroup: 103\ncentre_line: 1.0E+01\nSIGMA: .1\nMeasurements: 9.99 10.03"),
+    email_about(
+      104,
+      "Content-Type: text/plain; format=flowed; delsp=yes\n\n"
+        + "Subgroup: 104\n{limits}Measurements: 9.81, 9.8 \n3",
+    ),
+    email_about(105, "X-Sigma: 0.10\n\nSubgroup: 105\n{limits}Measurements: 9.85\n9.87"),
+  ]
+  report = """
+    Rule 3: four of five beyond 1 sigma, below the center line, on the chart from line3@plant.example
+      message 1, subgroup 101: mean 9.85 (center line 10, sigma 0.1)
+      message 2, subgroup 102: mean 9.88 (center line 10, sigma 0.1)
+      message 4, subgroup 104: mean 9.82 (center line 10, sigma 0.1)
+      message 5, subgroup 105: mean 9.86 (center line 10, sigma 0.1)
+
+    5 messages: 5 points on 1 chart, 0 unreadable. 1 signal.
+
+    """
+  expect_findings(emails, report)
+}
+
+test "each doubtful alert is listed with its reason" with scenarios {
+  emails = [
+    email_about(101, "\nSigma: 0.1\nMeasurements: 10.4"),
+    email_about(102, "\nSigma: 0.1\nSubgroup: 102\n{limits}Measurements: 10.4"),
+    email_about(103, "X-Center-Line: 11\n\nSubgroup: 103\n{limits}Measurements: 10.4"),
+    alert_email("10.4", subgroup: 104, id: "104", sigma: "0"),
+    alert_email("10.4\n\n9.6", subgroup: 105, id: "105"),
+    email_about(
+      106,
+      "Content-Type: text/html\n\n<pre>\nSubgroup: 106\n{limits}Measurements: 10.4\n</pre>",
+    ),
+  ]
+  report = """
+    Unreadable emails
+      message 1, "Subgroup 101": no value for Center line
+      message 2, "Subgroup 102": Sigma is given more than once
+      message 3, "Subgroup 103": the header and the text disagree about Center line
+      message 4, "Subgroup 104": Sigma isn't above zero
+      message 5, "Subgroup 105": Measurements may go on after a gap, at "9.6"
+      message 6, "Subgroup 106": the email has no plain text, and no measurements in its header
+
+    6 messages: 0 points on 0 charts, 6 unreadable. 0 signals.
+
+    """
+  expect_findings(emails, report)
+}
 
 test "one reading with a comma in it isn't taken for two" with scenarios {
   in_header = separator("line3")

@@ -1,6 +1,6 @@
 // How signals are found and printed.
 import server/scenarios { CommandResult, run_command }
-import ../main { with_tool }
+import ../main { expect_findings, with_tool }
 import ../model
 import ../samples { alert_email, in_sigmas, separator }
 
@@ -69,6 +69,28 @@ test "every signal is printed with its rule and all of its subgroups" with scena
   with_tool(() => {
     expect run_command("-", input: input) == CommandResult { exit_code: 1, stdout: expected }
   })
+}
+
+test "a mean on a boundary is in the inner zone, and one on the center line breaks a run"
+    with scenarios {
+  lists = [
+    "10.29, 10.31", "10.1, 10.3", "10.2", "10.05, 10.15", "10.1", "10.05", "10.02", "9.9, 10.1",
+    "10.05", "9.7", "9.70, 9.70, 9.69",
+  ]
+  emails =
+    List.filled_by(lists.size, at => alert_email(lists[at], subgroup: 101 + at, id: "{101 + at}"))
+  report = """
+    Rule 1: one point beyond 3 sigma, below the center line, on the chart from line3@plant.example
+      message 11, subgroup 111: mean 9.697 (center line 10, sigma 0.1)
+
+    Rule 2: two of three beyond 2 sigma, below the center line, on the chart from line3@plant.example
+      message 10, subgroup 110: mean 9.7 (center line 10, sigma 0.1)
+      message 11, subgroup 111: mean 9.697 (center line 10, sigma 0.1)
+
+    11 messages: 11 points on 1 chart, 0 unreadable. 2 signals.
+
+    """
+  expect_findings(emails, report)
 }
 
 test "the whole report and the exit code match a plain model's" (stretches: model.Stretches)
