@@ -1,6 +1,7 @@
 #!/bin/sh
 # Runs the built program on far more than a shift: 100,000 alerts, and one with 500,000 measurements.
 set -eu
+. "$(dirname "$0")/checks.sh"
 
 awk 'BEGIN {
   for (i = 1; i <= 100000; i++) {
@@ -12,14 +13,10 @@ awk 'BEGIN {
   for (i = 1; i <= 250000; i++) printf "10.1 10.5\n"
 }' > in
 
-code=0
-"$PROGRAM" in > out || code=$?
-[ "$code" = 1 ]
-
 # Every small alert is beyond 3 sigma, so the rules fire on every 1st, 2nd, 4th and 8th. The wide
 # one's mean is exactly on the 3 sigma boundary.
-expected='100,001 messages: 100,001 points on 11 charts, 0 unreadable. 187,500 signals.'
-[ "$(tail -n 1 out)" = "$expected" ] || { tail -n 1 out; exit 1; }
+expect_exit 1 "$PROGRAM" in
+expect_ending '100,001 messages: 100,001 points on 11 charts, 0 unreadable. 187,500 signals.'
 
 # Copies are found quickly even if every alert has the same Message-ID, and only the means differ.
 awk 'BEGIN {
@@ -30,13 +27,9 @@ awk 'BEGIN {
 }' > once
 cat once once > in
 
-code=0
-"$PROGRAM" in > out || code=$?
-[ "$code" = 1 ]
-
 # The first mean is on the center line, and the rest are within 1 sigma above it.
-expected='200,000 messages: 100,000 points on 1 chart, 100,000 unreadable. 12,499 signals.'
-[ "$(tail -n 1 out)" = "$expected" ] || { tail -n 1 out; exit 1; }
+expect_exit 1 "$PROGRAM" in
+expect_ending '200,000 messages: 100,000 points on 1 chart, 100,000 unreadable. 12,499 signals.'
 
 # Emails that were cut off one after another are found quickly, though the mbox reader takes them all
 # for one message. Half of them stop in their header, and the rest are all in one line.
@@ -47,9 +40,5 @@ awk 'BEGIN {
   printf "%s\nSubject: Alert\n\nCenter line: 10\nSigma: 0.1\nMeasurements: 10\n\n", separator
 }' > in
 
-code=0
-"$PROGRAM" in > out || code=$?
-[ "$code" = 1 ]
-
-expected='200,001 messages: 1 point on 1 chart, 200,000 unreadable. 0 signals.'
-[ "$(tail -n 1 out)" = "$expected" ] || { tail -n 1 out; exit 1; }
+expect_exit 1 "$PROGRAM" in
+expect_ending '200,001 messages: 1 point on 1 chart, 200,000 unreadable. 0 signals.'
