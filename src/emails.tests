@@ -49,11 +49,3 @@ test "a line doesn't start an email just for having From in it" {
 test "quoting is undone" {
   expect split_text(">From a\n>>From b\n> From c\n>d\n") == ["a@x|From a\n>From b\n> From c\n>d\n"]
 }
-
-test "the closing blank line is found, however the file was divided into chunks" {
-  (text, is_open) = each(("a\n\n", false), ("a\r\n\r\n", false), ("\na\n", true), ("\na\r\n", true))
-  var end = FileEnd.new()
-  for chunk in text.bytes.chunks(each(1..6)) { expect end.pass(copy chunk) == chunk }
-  expect end.is_open_at(text.size) == is_open
-  expect not end.is_open_at(text.size - 1)
-}

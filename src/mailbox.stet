@@ -3,6 +3,7 @@ import system
 import extra/mbox
 import ./alert
 import ./emails
+import ./file_end { FileEnd }
 import ./shift { Shift }
 
 // `source` returns the file's next chunk, or none at its end.
@@ -22,7 +23,7 @@ pub fn read_into<E>(edit shift: Shift, source: fn() -> List<u8>? fails E) {
   reader.max_message_bytes = system.no_limit
   reader.trusts_content_length = false
   reader.keeps_quoting = true  // `emails.split` has to see which From lines were quoted.
-  var end = emails.FileEnd.new()
+  var end = FileEnd.new()
   while reader.next(() => end.pass(try source())) is some(message) {
     invariant emails.split.calls.size == mbox.Reader.next.calls.size
     invariant shift.message_count() == old shift.message_count() + emails_found()
