@@ -46,6 +46,6 @@ test "a line doesn't start an email just for having From in it" {
   expect split_text(text) == ["a@x|{text}"]
 }
 
-test "quoting is undone" {
+test "an escaped From line loses one >, and no other line does" {
   expect split_text(">From a\n>>From b\n> From c\n>d\n") == ["a@x|From a\n>From b\n> From c\n>d\n"]
 }

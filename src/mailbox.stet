@@ -22,7 +22,7 @@ pub fn read_into<E>(edit shift: Shift, source: fn() -> List<u8>? fails E) {
   // Neither one huge email nor a wrong Content-Length may hide the messages after it.
   reader.max_message_bytes = system.no_limit
   reader.trusts_content_length = false
-  reader.keeps_quoting = true  // `emails.split` has to see which From lines were quoted.
+  reader.keeps_quoting = true  // `emails.split` has to see which From lines were escaped.
   var end = FileEnd.new()
   while reader.next(() => end.pass(try source())) is some(message) {
     invariant emails.split.calls.size == mbox.Reader.next.calls.size

@@ -17,8 +17,8 @@ fn emails_in(bytes: [u8]) -> List<List<u8>> {
 
   var saved = List<u8>()
   mbox.write(mbox.Message { bytes }, edit saved)
-  quoted = saved[saved.find_or_end('\n') + 1..saved.size - 1]
-  emails.split(mbox.Message { bytes: quoted }).map(email => email.bytes)
+  escaped = saved[saved.find_or_end('\n') + 1..saved.size - 1]
+  emails.split(mbox.Message { bytes: escaped }).map(email => email.bytes)
 }
 
 test "an appended separator starts an email even among junk" with scenarios {

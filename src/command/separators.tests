@@ -70,7 +70,7 @@ table Joint     | rest_of_line: Str {
 // These only look like the start of an email.
 table Decoy  | line: Str {
   nothing    | ""
-  quoted     | ">From root\nSubject: Old\n"
+  escaped    | ">From root\nSubject: Old\n"
   in_a_reply | "> From a@x Thu Jan  7 06:00:00 2027\n> Subject: Old\n"
   in_a_field | "X-Mailbox-Line: From a@x Thu Jan  7 06:00:00 2027\nSubject: Old\n"
   prose      | "From the line 3 controller\nDate: today\n"
