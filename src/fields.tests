@@ -175,6 +175,13 @@ fn reason_for(text: Str) -> Text {
   "readable"
 }
 
+test "a field that's both repeated and doubtful has one reason" {
+  expect reason_for("Chart: Bore\nChart: \u{FFFD}") == "Chart has a damaged encoding"
+  expect reason_for("Measurements: 1\nMeasurements: 10,1") == "Measurements is given more than once"
+  expect reason_for("Measurements: 1\nMeasurements: 1\n\n2")
+    == "Measurements may go on after a gap, at \"2\""
+}
+
 test reason_for {
   "Measurements: 1\nSigma: 1"                 => "no value for Center line"
   "Measurements: 1\nCenter line: x\nSigma: 1" => "Center line has \"x\" where a number should be"
