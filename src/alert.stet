@@ -3,6 +3,7 @@ import extra/mbox
 import extra/mime
 import ./encoded_words
 import ./fields { FieldError, Fields, header_field_named }
+import ./measurements { ListError }
 import ./number { Fraction }
 import ./zones { Subgroup }
 
@@ -63,6 +64,7 @@ pub fn read_message(message: mbox.Message, may_be_cut: Bool = false) -> Outcome 
     reason = match e {
       EmailError(error) => error.reason()
       FieldError(error) => error.reason()
+      ListError(error) => error.reason()
       mime.DecodeError(error) => EmailError.malformed(error.message).reason()
     }
 
