@@ -1,6 +1,7 @@
 // The shifts that were run with one history file.
 import bytes { Bytes }
 import sha256
+import ./copy_wording { lists_copy_from }
 import ./mailbox
 import ./report { Report }
 import ./shift { Point, Shift }
@@ -122,7 +123,7 @@ pub fn History.forget(edit self, number: Int) -> Size {
   }
 
   claim if succeeds {
-    every record in @shifts[number..] { not record.report.lists_copy_from(number) }
+    every record in @shifts[number..] { not lists_copy_from(record.report.lines, number) }
   }
 
   if not 1 <= number <= @shifts.size { fail CantForget.never_recorded }
@@ -132,7 +133,7 @@ pub fn History.forget(edit self, number: Int) -> Size {
   later = @shifts[number..]
 
   // A copy wasn't recorded as a point, so its subgroup would drop out of its chart.
-  if later.find_where(record => record.report.lists_copy_from(number)) is some(at) {
+  if later.find_where(record => lists_copy_from(record.report.lines, number)) is some(at) {
     fail CantForget.copied_in(number + 1 + at)
   }
 

@@ -12,13 +12,6 @@ pub fn Report.of(shift: Shift) -> Report {
   Report { lines: lines(shift, signals), has_findings }
 }
 
-// Whether a message is listed as a copy of a point of this earlier shift. That line is all that a
-// history keeps of a copy. No other reason, and no point's line, can end in the same way.
-pub fn Report.lists_copy_from(self, shift: Size) -> Bool {
-  words = ": a copy of shift {shift}, message"
-  @lines.any(line => line.starts_with("  message ") and line.cut_last(' ').0.ends_with(words))
-}
-
 fn lines(shift: Shift, signals: [Signal]) -> List<Text> {
   // Each signal has its heading, and right below that a line for each of its points.
   claim every at, signal in signals { shows(result, line_count(signals[..at]), heading(signal)) }
@@ -88,10 +81,11 @@ fn point_line(point: Point, current_shift: Size) -> Text {
   subgroup = point.alert.subgroup
   label = point.alert.label.map(name => ", subgroup {name}") else ""
   limits = "center line {subgroup.center_line.text()}, sigma {subgroup.sigma.text()}"
-  place = point.place.name(current_shift)
-  "  {place}{label}: mean {subgroup.rounded_mean().text()} ({limits})"
+  shift = if point.place.shift == current_shift { "" } else { "shift {point.place.shift}, " }
+  "  {shift}message {point.place.message}{label}: mean {subgroup.rounded_mean().text()} ({limits})"
 }
 
+// A copy's line is part of the history's format, as copy_wording.stet says.
 fn skipped_line(skipped: Skipped) -> Text {
   subject = skipped.email.subject.map(text => ", \"{text}\"") else ""
   "  message {skipped.message}{subject}: {skipped.email.reason}"

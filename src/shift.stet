@@ -3,16 +3,12 @@
 part proofs/shift, proofs/carrying
 
 import ./alert { Alert, Chart, Identity, Outcome, Unreadable }
+import ./copy_wording
 import ./run_rules { Rule }
 import ./zones { Side, Sigmas, Zone }
 
 pub data Place { shift: Size, message: Size }
 pub Place is Ordered
-
-// How the report of `current_shift` names this message.
-pub fn Place.name(self, current_shift: Size) -> Text {
-  if @shift == current_shift { "message {@message}" } else { "shift {@shift}, message {@message}" }
-}
 
 pub data Point { place: Place, alert: Alert }
 pub data Skipped { message: Size, email: Unreadable }
@@ -112,9 +108,9 @@ pub fn Shift.add(edit self, take outcome: Outcome) {
   }
 }
 
-// `Report.lists_copy_from` looks for these words in the reports that a history has kept.
 fn copy_notice(alert: Alert, original: Place, current_shift: Size) -> Unreadable {
-  Unreadable { subject: alert.subject, reason: "a copy of {original.name(current_shift)}" }
+  reason = copy_wording.reason(original.shift, original.message, current_shift)
+  Unreadable { subject: alert.subject, reason }
 }
 
 // The two have the same number, and carry on from the same points.
