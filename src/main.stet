@@ -23,17 +23,31 @@ data Options {
   forget: Digits?,        // with --history and no MBOX, take shift N out of the history
   mbox: cli.FileOrDash?,  // the saved alerts, or - for standard input
 }
-  where mbox is not none or forget is not none, "too few arguments for MBOX: expected 1",
-    not preview or history is not none, "--preview needs --history",
-    forget is none or history is not none, "--forget needs --history",
-    forget is none or mbox is none, "--forget can't be given with an mbox",
-    forget is none or not preview, "--forget can't be given with --preview"
 
 Options is cli.Cli {
   history as "--history FILE", forget as "--forget N", mbox as "MBOX"
 }
 
-data DontSave {}
+type Command =
+  | report(mbox: cli.FileOrDash)
+  | record(history: cli.File, mbox: cli.FileOrDash, is_preview: Bool)
+  | forget(history: cli.File, shift: Digits)
+
+fn Options.command(self) -> Command {
+  match (@history, @mbox, @forget, @preview) {
+    (none, some(mbox), none, false) => :report(mbox)
+    (some(file), some(mbox), none, _) => :record(file, mbox, @preview)
+    (some(file), none, some(digits), false) => :forget(file, digits)
+    (_, none, none, _) => fail misuse("too few arguments for MBOX: expected 1")
+    (none, _, _, true) => fail misuse("--preview needs --history")
+    (none, _, some(_), _) => fail misuse("--forget needs --history")
+    (_, some(_), some(_), _) => fail misuse("--forget can't be given with an mbox")
+    (_, _, some(_), true) => fail misuse("--forget can't be given with --preview")
+  }
+}
+
+fn misuse(message: LogLine) -> cli.Error { cli.invalid("runrules", message) }
+
 data HistoryError { problem: Text }
 
 HistoryError is Shown {
@@ -54,21 +68,30 @@ fn run(options: Options) -> Report {
   // There's no report until the history has been saved.
   claim if succeeds and options.history is not none and not options.preview { io.update returned _ }
 
-  if options.forget is some(digits) {
-    return forget(options.history else panic("--forget has a history"), digits)
+  match options.command() {
+    :report(mbox) => report_on(mbox)
+    :record(file, mbox, is_preview) => record(file, mbox, is_preview)
+    :forget(file, digits) => forget(file, digits)
   }
+}
 
-  mbox = options.mbox else panic("every other command has an mbox")
-  var input = io.reader_or_stdin(mbox.path())
-  file = options.history else {
-    var shift = Shift.new()
-    mailbox.read_into(edit shift, () => input.next())
-    return Report.of(shift)
-  }
+fn report_on(mbox: cli.FileOrDash) -> Report {
+  var input = io.reader_or_stdin(mbox.path()), shift = Shift.new()
+  mailbox.read_into(edit shift, () => input.next())
+  Report.of(shift)
+}
 
+fn record(file: cli.File, mbox: cli.FileOrDash, is_preview: Bool) -> Report {
   // All of it is read first, so that other runs aren't kept waiting by a slow pipe.
-  done = run_with_history(file, input.read_all(), options.preview)
-  Report { ..done.report, lines: done.report.lines + [last_line(done, options.preview)] }
+  var input = io.reader_or_stdin(mbox.path())
+  contents = input.read_all()
+  done = update_history(
+    file,
+    may_create: true,
+    is_preview: is_preview,
+    (edit history) => history.run(contents),
+  )
+  Report { ..done.report, lines: done.report.lines + [last_line(done, is_preview)] }
 }
 
 fn last_line(done: Run, is_preview: Bool) -> Text {
@@ -76,13 +99,42 @@ fn last_line(done: Run, is_preview: Bool) -> Text {
   if is_preview { "Preview: not recorded." } else { "Recorded as shift {done.shift}." }
 }
 
-// Runs take turns, and the file is replaced in one step. A preview does all that a run does until
-// it's time to save, so that it too is refused if the file is a pipe or its folder is missing.
-fn run_with_history(file: cli.File, mbox: [u8], is_preview: Bool) -> Run {
-  var done: Run? = none
+fn forget(file: cli.File, digits: Digits) -> Report {
+  // Nothing is said to be forgotten until the shift has been taken out, and the history saved.
+  claim if succeeds { History.forget returned _ and io.update returned _ }
+
+  (number, point_count) = update_history(
+    file,
+    may_create: false,
+    is_preview: false,
+    (edit history) => {
+      shift = digits.to_int() else fail CantForget.never_recorded
+      (shift, history.forget(shift))
+    },
+  ) catch CantForget(why) {
+    fail history_error(file, "shift {digits} can't be forgotten, as {why.reason()}")
+  }
+
+  line = "Forgot shift {number}, which had {point_count.with_noun("point", "points")}."
+  Report { lines: [line], has_findings: false }
+}
+
+data DontSave {}
+
+// Changes the history in a file, and returns what `change` did. Runs take turns, and the file is
+// replaced in one step. A preview does all that a run does until it's time to save, so that it too
+// is refused if the file is a pipe or its folder is missing.
+fn update_history<T, E>(
+  file: cli.File,
+  may_create: Bool,
+  is_preview: Bool,
+  change: readonly fn(edit History) -> T fails E,
+) -> T {
+  var outcome: T? = none
   io.update(file.path(), saved => {
+    if saved is none and not may_create { fail io.error(file.path(), :missing) }
     var history = if saved is some(contents) { History.decode(contents) } else { History.new() }
-    done = history.run(mbox)
+    outcome = change(edit history)
     if is_preview { fail DontSave {} }
     history.encode()
   }) catch e {
@@ -94,29 +146,7 @@ fn run_with_history(file: cli.File, mbox: [u8], is_preview: Bool) -> Run {
     }
   }
 
-  done else panic("the update has called its function")
-}
-
-fn forget(file: cli.File, digits: Digits) -> Report {
-  // Nothing is said to be forgotten until the shift has been taken out, and the history saved.
-  claim if succeeds { History.forget returned _ and io.update returned _ }
-
-  var number = 0, point_count = 0
-  io.update(file.path(), saved => {
-    var history = History.decode(saved else fail io.error(file.path(), :missing))
-    number = digits.to_int() else fail CantForget.never_recorded
-    point_count = history.forget(number)
-    history.encode()
-  }) catch e {
-    fail match e {
-      CantForget(why) => history_error(file, "shift {digits} can't be forgotten, as {why.reason()}")
-      Refusal(refusal) => history_error(file, refusal.reason)
-      io.Error(error) => HistoryError { problem: "{error}" }
-    }
-  }
-
-  line = "Forgot shift {number}, which had {point_count.with_noun("point", "points")}."
-  Report { lines: [line], has_findings: false }
+  outcome else panic("the update has called its function")
 }
 
 fn print_lines(lines: [Text]) {
@@ -128,7 +158,10 @@ fn print_lines(lines: [Text]) {
 fn main() -> u8 {
   options = cli.read<Options>("runrules") catch e { return cli.report(e) }
   report = run(options) catch e {
-    return io.report(2, "runrules: {system.unquoted_line("{e}")}")
+    return match e {
+      cli.Error(error) => cli.report(error)
+      else => io.report(2, "runrules: {system.unquoted_line("{e}")}")
+    }
   }
 
   print_lines(report.lines) catch e {

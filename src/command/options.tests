@@ -10,17 +10,21 @@ test "a preview needs a history" with scenarios {
   })
 }
 
-table Misuse    | arguments: Str                                 | message: Str {
-  no_history    | "--forget 1"                                   | "--forget needs --history"
-  with_mbox     | "--history line3.history --forget 1 days.mbox" | "--forget can't be given with an mbox"
-  with_input    | "--history line3.history --forget 1 -"         | "--forget can't be given with an mbox"
-  with_preview  | "--history line3.history --forget 1 --preview" | "--forget can't be given with --preview"
-  word          | "--history line3.history --forget one"         | "--forget: has to be a whole number"
-  fraction      | "--history line3.history --forget 1.5"         | "--forget: has to be a whole number"
-  negative      | "--history line3.history --forget -1"          | "--forget: has to be a whole number"
-  no_number     | "--history line3.history --forget"             | "--forget needs a value"
-  no_mbox       | "--history line3.history"                      | "too few arguments for MBOX"
-  empty_preview | "--history line3.history --preview"            | "too few arguments for MBOX"
+table Misuse    | arguments: Str                                   | message: Str {
+  no_history    | "--forget 1"                                     | "--forget needs --history"
+  with_mbox     | "--history line3.history --forget 1 days.mbox"   | "--forget can't be given with an mbox"
+  with_input    | "--history line3.history --forget 1 -"           | "--forget can't be given with an mbox"
+  with_preview  | "--history line3.history --forget 1 --preview"   | "--forget can't be given with --preview"
+  word          | "--history line3.history --forget one"           | "--forget: has to be a whole number"
+  fraction      | "--history line3.history --forget 1.5"           | "--forget: has to be a whole number"
+  negative      | "--history line3.history --forget -1"            | "--forget: has to be a whole number"
+  no_number     | "--history line3.history --forget"               | "--forget needs a value"
+  no_mbox       | "--history line3.history"                        | "too few arguments for MBOX"
+  empty_preview | "--history line3.history --preview"              | "too few arguments for MBOX"
+  just_preview  | "--preview"                                      | "too few arguments for MBOX"
+  both_alone    | "--forget 1 --preview"                           | "--preview needs --history"
+  mbox_alone    | "--forget 1 days.mbox"                           | "--forget needs --history"
+  everything    | "--history line3.history --forget 1 --preview -" | "--forget can't be given with an mbox"
 }
 
 test "--forget needs just a history and a whole number, and other commands need an mbox"
