@@ -5,6 +5,7 @@ import ./copy_wording { lists_copy_from }
 import ./mailbox
 import ./report { Report }
 import ./shift { Point, Shift }
+import ./signals { has_signals_of }
 
 // The report is kept, and not made again, so that it's the same even if a later version of the
 // program would read the mbox differently.
@@ -115,7 +116,7 @@ pub fn History.forget(edit self, number: Int) -> Size {
 
   // The points that are left give the signals that there were, apart from the shift's own.
   claim if succeeds {
-    any Shift.has_signals_of(remaining, all, withdrawn) returned true {
+    any has_signals_of(remaining, all, withdrawn) returned true {
       remaining.points == points_of(@shifts)
         and all.points == points_of(old @shifts)
         and withdrawn == number
@@ -141,7 +142,7 @@ pub fn History.forget(edit self, number: Int) -> Size {
   // ones that were reported, it could count a point twice, or pass over a signal as old.
   before = @next_shift(points_in(@shifts))
   after = @next_shift(points_in(earlier) + points_in(later))
-  if not after.has_signals_of(before, withdrawn: number) { fail CantForget.changes_signals }
+  if not has_signals_of(after, before, withdrawn: number) { fail CantForget.changes_signals }
 
   proof forgetting_leaves_the_rest(@shifts, number - 1)
   record = replace(edit @shifts[number - 1], forgotten)

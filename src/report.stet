@@ -1,13 +1,14 @@
 // The text that the engineer reads.
 import printf
 import ./alert { Chart }
-import ./shift { Point, Shift, Signal, Skipped }
+import ./shift { Point, Shift, Skipped }
+import ./signals { Signal, signals_of }
 
 // A finding is a signal or an unreadable email.
 pub data Report { lines: List<Text>, has_findings: Bool }
 
 pub fn Report.of(shift: Shift) -> Report {
-  signals = shift.signals()
+  signals = signals_of(shift)
   has_findings = not (signals.is_empty() and shift.skipped.is_empty())
   Report { lines: lines(shift, signals), has_findings }
 }

@@ -1,16 +1,16 @@
 // Lemmas that show that it doesn't matter where the shifts divide the points. Signals that are
 // real, share no point and miss nothing can be chosen in just one way, whatever points come later.
-part of shift
+part of signals
 
 // A shift has just those signals, of all the points up to any later shift, that end in it.
 pub proof fn later_shifts_agree(shift: Shift, later: Shift) {
   require continues(later.points, shift.points, shift.number)
   claim every signal: Signal {
-    shift.signals().has(signal)
-      == (later.all_signals().has(signal) and last_place(signal).shift == shift.number)
+    signals_of(shift).has(signal)
+      == (all_signals(later).has(signal) and last_place(signal).shift == shift.number)
   }
 
-  if shift.all_signals() returns own and later.all_signals() returns joined {
+  if all_signals(shift) returns own and all_signals(later) returns joined {
     still_right(later.points, shift.points, shift.number, own)
     agree_in_first(later.points, shift.points, shift.number, own, joined)
   }

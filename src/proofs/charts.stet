@@ -1,5 +1,5 @@
 // Lemmas that carry what's proved of one chart's zones over to a whole shift's messages.
-part of shift
+part of signals
 
 spec fn on_chart(plotted: [Point], chart: Chart) -> [Point] {
   plotted.filter(point => point.alert.chart == chart)
