@@ -13,9 +13,9 @@ pub table Rule   | number: Int | needed: RunLength | window: RunLength | sigmas:
 }
 
 // Returns the points of each signal of this rule on this side.
-pub fn find_signals(rule: Rule, side: Side, chart: [Zone]) -> List<List<Size>> {
+pub fn find_signals(rule: Rule, side: Side, zones: [Zone]) -> List<List<Size>> {
   // Every signal is real, and names its points in order.
-  claim every signal in result { breaks(rule, side, chart, signal) }
+  claim every signal in result { breaks(rule, side, zones, signal) }
 
   // Each signal is over before the next begins, so no point is in two of them.
   claim every later in 0..result.size {
@@ -27,9 +27,9 @@ pub fn find_signals(rule: Rule, side: Side, chart: [Zone]) -> List<List<Size>> {
   }
 
   // No signal is missed or late.
-  claim misses_nothing(result, rule, side, chart)
+  claim misses_nothing(result, rule, side, zones)
 
-  outliers = points_beyond(chart, side, rule.sigmas)
+  outliers = points_beyond(zones, side, rule.sigmas)
   var signals = List<List<Size>>(), next = 0
   while next + rule.needed <= outliers.size {
     invariant every at in 0..next {
@@ -48,11 +48,11 @@ pub fn find_signals(rule: Rule, side: Side, chart: [Zone]) -> List<List<Size>> {
   }
 
   prove every points: List<Size> {
-    if breaks(rule, side, chart, points) {
+    if breaks(rule, side, zones, points) {
       is_signaled(signals, points[0], points[points.size - 1])
     }
   } by {
-    if breaks(rule, side, chart, points) {
+    if breaks(rule, side, zones, points) {
       // The first point is an outlier, and it starts a cluster with the outliers right after it.
       prove outliers.has(points[0])
       at = outliers.find(points[0]) else 0
@@ -64,15 +64,15 @@ pub fn find_signals(rule: Rule, side: Side, chart: [Zone]) -> List<List<Size>> {
   signals
 }
 
-fn points_beyond(chart: [Zone], side: Side, sigmas: Sigmas) -> List<Size> {
+fn points_beyond(zones: [Zone], side: Side, sigmas: Sigmas) -> List<Size> {
   claim is_rising(result)
-  claim every point in result { point < chart.size and chart[point].is_beyond(side, sigmas) }
-  claim every point in 0..chart.size {
-    if chart[point].is_beyond(side, sigmas) { result.has(point) }
+  claim every point in result { point < zones.size and zones[point].is_beyond(side, sigmas) }
+  claim every point in 0..zones.size {
+    if zones[point].is_beyond(side, sigmas) { result.has(point) }
   }
 
   var points = List<Size>()
-  for point, zone in chart {
+  for point, zone in zones {
     if zone.is_beyond(side, sigmas) { points.push(point) }
   }
 
@@ -81,12 +81,12 @@ fn points_beyond(chart: [Zone], side: Side, sigmas: Sigmas) -> List<Size> {
 
 // What it means for these points to break a rule. The numbers are the spec's, and are kept apart
 // from the table's so that a slip in either is caught.
-pub spec fn breaks(rule: Rule, side: Side, chart: [Zone], points: [Size]) -> Bool {
+pub spec fn breaks(rule: Rule, side: Side, zones: [Zone], points: [Size]) -> Bool {
   match rule {
-    :one_point => is_cluster(points, 1, 1) and are_beyond(chart, points, side, 3)
-    :two_of_three => is_cluster(points, 2, 3) and are_beyond(chart, points, side, 2)
-    :four_of_five => is_cluster(points, 4, 5) and are_beyond(chart, points, side, 1)
-    :eight_in_a_row => is_cluster(points, 8, 8) and are_beyond(chart, points, side, 0)
+    :one_point => is_cluster(points, 1, 1) and are_beyond(zones, points, side, 3)
+    :two_of_three => is_cluster(points, 2, 3) and are_beyond(zones, points, side, 2)
+    :four_of_five => is_cluster(points, 4, 5) and are_beyond(zones, points, side, 1)
+    :eight_in_a_row => is_cluster(points, 8, 8) and are_beyond(zones, points, side, 0)
   }
 }
 
@@ -94,8 +94,8 @@ spec fn is_cluster(points: [Size], count: RunLength, out_of: Int) -> Bool {
   points.size == count and is_rising(points) and points[count - 1] - points[0] < out_of
 }
 
-spec fn are_beyond(chart: [Zone], points: [Size], side: Side, sigmas: Sigmas) -> Bool {
-  every point in points { point < chart.size and chart[point].is_beyond(side, sigmas) }
+spec fn are_beyond(zones: [Zone], points: [Size], side: Side, sigmas: Sigmas) -> Bool {
+  every point in points { point < zones.size and zones[point].is_beyond(side, sigmas) }
 }
 
 spec fn is_rising(points: [Size]) -> Bool {
@@ -105,9 +105,9 @@ spec fn is_rising(points: [Size]) -> Bool {
 }
 
 // Of any points that break the rule, the first is in a signal that's complete by the last.
-pub spec fn misses_nothing(signals: [List<Size>], rule: Rule, side: Side, chart: [Zone]) -> Bool {
+pub spec fn misses_nothing(signals: [List<Size>], rule: Rule, side: Side, zones: [Zone]) -> Bool {
   every points: List<Size> {
-    if breaks(rule, side, chart, points) {
+    if breaks(rule, side, zones, points) {
       is_signaled(signals, points[0], points[points.size - 1])
     }
   }

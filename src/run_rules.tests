@@ -1,5 +1,5 @@
 // Each word is a point. +2 is beyond two sigma above the center line, and = is on the line.
-fn chart_of(words: Str) -> List<Zone> {
+fn zones_of(words: Str) -> List<Zone> {
   words.words().map(word => {
     if word == "=" { return Zone.on_center_line }
     sigmas = word[1..].to_int() else panic("{word} isn't a zone")
@@ -7,11 +7,11 @@ fn chart_of(words: Str) -> List<Zone> {
   })
 }
 
-fn above(rule: Rule, words: Str) -> List<List<Size>> { find_signals(rule, :above, chart_of(words)) }
+fn above(rule: Rule, words: Str) -> List<List<Size>> { find_signals(rule, :above, zones_of(words)) }
 
 test "one point beyond three sigma" {
   expect above(:one_point, "+2 +3 +3 -3") == [[1], [2]]
-  expect find_signals(:one_point, :below, chart_of("+2 +3 +3 -3")) == [[3]]
+  expect find_signals(:one_point, :below, zones_of("+2 +3 +3 -3")) == [[3]]
 }
 
 test "two of three beyond two sigma on one side" {

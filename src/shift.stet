@@ -32,7 +32,7 @@ pub type Shift {
   claim every point in @points {
     point.place.shift < @number or point.place.message <= @points.size - @carried + @skipped.size
   }
-  claim is_in_file_order(@points)
+  claim is_in_arrival_order(@points)
   claim has_no_copies(@points)
   claim are_originals(@originals, @points)
 
@@ -47,7 +47,7 @@ pub fn Shift.after(take earlier: List<Point>, number: Size) -> Shift? {
 
   var originals = Map<Identity, Place>()
   for at, point in earlier {
-    invariant is_in_file_order(earlier[..at]) and has_no_copies(earlier[..at])
+    invariant is_in_arrival_order(earlier[..at]) and has_no_copies(earlier[..at])
     invariant are_originals(originals, earlier[..at])
 
     if point.place.shift >= number { return none }
@@ -111,7 +111,8 @@ pub spec fn Shift.has_start_of(self, other: Shift) -> Bool {
   @number == other.number and @points[..@carried] == other.points[..other.carried]
 }
 
-pub spec fn is_in_file_order(points: [Point]) -> Bool {
+// The points are in the order of their shifts, and then of the messages in each shift's file.
+pub spec fn is_in_arrival_order(points: [Point]) -> Bool {
   every later in 0..points.size {
     every earlier in 0..later { points[earlier].place < points[later].place }
   }

@@ -2,7 +2,7 @@
 // slip in either is caught.
 part of signals
 
-// What it means for these points, of all that were plotted in a shift, to break a rule. It's
+// What it means for these points, of all that were plotted so far, to break a rule. It's
 // written from the spec, and uses neither the table of rules nor the zones.
 spec fn breaks(plotted: [Point], rule: Rule, side: Side, points: [Point]) -> Bool {
   match rule {
@@ -30,10 +30,14 @@ spec fn are_past(points: [Point], side: Side, sigmas: Sigmas) -> Bool {
   every point in points { point.alert.subgroup.is_past(side, sigmas) }
 }
 
-// The points have the same sender and chart name, and are in the order of the file.
+// The points have the same sender and chart name, and are in order of arrival.
 spec fn is_one_chart(points: [Point]) -> Bool {
-  is_in_file_order(points) and every point in points { point.alert.chart == points[0].alert.chart }
+  is_in_arrival_order(points)
+    and every point in points { point.alert.chart == points[0].alert.chart }
 }
+
+// A signal is complete at its last point.
+spec fn last_place(signal: Signal) -> Place { signal.points[signal.points.size - 1].place }
 
 spec fn are_real(signals: [Signal], plotted: [Point]) -> Bool {
   every signal in signals { breaks(plotted, signal.rule, signal.side, signal.points) }
@@ -58,12 +62,10 @@ spec fn covers(signals: [Signal], plotted: [Point], run: Signal) -> Bool {
     signal.rule == run.rule
       and signal.side == run.side
       and signal.points.has(run.points[0])
-      and signal.points[signal.points.size - 1].place <= run.points[run.points.size - 1].place
+      and last_place(signal) <= last_place(run)
   }
 }
 
 spec fn are_in_order(a: Signal, b: Signal) -> Bool {
-  a_end = a.points[a.points.size - 1].place
-  b_end = b.points[b.points.size - 1].place
-  a_end < b_end or (a_end == b_end and Int(a.rule) <= Int(b.rule))
+  last_place(a) < last_place(b) or (last_place(a) == last_place(b) and Int(a.rule) <= Int(b.rule))
 }

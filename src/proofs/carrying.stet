@@ -23,8 +23,6 @@ spec fn continues(plotted: [Point], first: [Point], number: Int) -> Bool {
     and every at, point in plotted { (point.place.shift <= number) == (at < first.size) }
 }
 
-spec fn last_place(signal: Signal) -> Place { signal.points[signal.points.size - 1].place }
-
 // The signals are real and share no point, and miss nothing up to the end of this shift.
 spec fn are_right_until(signals: [Signal], plotted: [Point], number: Int) -> Bool {
   are_real(signals, plotted) and share_no_point(signals) and every run: Signal {
@@ -33,7 +31,7 @@ spec fn are_right_until(signals: [Signal], plotted: [Point], number: Int) -> Boo
 }
 
 proof fn later_points_are_ignored(plotted: [Point], first: [Point], number: Int, run: Signal) {
-  require is_in_file_order(plotted), continues(plotted, first, number)
+  require is_in_arrival_order(plotted), continues(plotted, first, number)
   claim breaks(first, run.rule, run.side, run.points)
     == (breaks(plotted, run.rule, run.side, run.points) and last_place(run).shift <= number)
 
@@ -44,7 +42,7 @@ proof fn later_points_are_ignored(plotted: [Point], first: [Point], number: Int,
 }
 
 proof fn still_right(plotted: [Point], first: [Point], number: Int, signals: [Signal]) {
-  require is_in_file_order(plotted), continues(plotted, first, number)
+  require is_in_arrival_order(plotted), continues(plotted, first, number)
   require are_real(signals, first), share_no_point(signals)
   require every run: Signal { covers(signals, first, run) }
   claim are_right_until(signals, plotted, number)
@@ -55,13 +53,29 @@ proof fn still_right(plotted: [Point], first: [Point], number: Int, signals: [Si
 }
 
 proof fn agree_in_first(plotted: [Point], first: [Point], number: Int, a: [Signal], b: [Signal]) {
-  require is_in_file_order(plotted), continues(plotted, first, number)
+  require is_in_arrival_order(plotted), continues(plotted, first, number)
   require are_right_until(a, plotted, number), are_right_until(b, plotted, number)
   claim every signal: Signal {
     if last_place(signal).shift <= number { a.has(signal) == b.has(signal) }
   }
 
   agree_before(plotted, number, a, b, first.size)
+  prove every signal in a {
+    if last_place(signal).shift <= number { b.has(signal) }
+  } by {
+    last_point_is_plotted(plotted, signal)
+  }
+
+  prove every signal in b {
+    if last_place(signal).shift <= number { a.has(signal) }
+  } by {
+    last_point_is_plotted(plotted, signal)
+  }
+}
+
+proof fn last_point_is_plotted(plotted: [Point], signal: Signal) {
+  require breaks(plotted, signal.rule, signal.side, signal.points)
+  claim plotted.has(signal.points[signal.points.size - 1])
 }
 
 // Each of `a`'s signals that ends at one of the first `count` points is one of `b`'s.
@@ -74,7 +88,7 @@ spec fn are_among(a: [Signal], b: [Signal], plotted: [Point], count: Int) -> Boo
 }
 
 proof fn agree_before(plotted: [Point], number: Int, a: [Signal], b: [Signal], count: Int) {
-  require is_in_file_order(plotted), 0 <= count <= plotted.size
+  require is_in_arrival_order(plotted), 0 <= count <= plotted.size
   require every at in 0..count { plotted[at].place.shift <= number }
   require are_right_until(a, plotted, number), are_right_until(b, plotted, number)
   claim are_among(a, b, plotted, count) and are_among(b, a, plotted, count)
@@ -112,7 +126,7 @@ spec fn spans(other: Signal, signal: Signal) -> Bool {
 }
 
 proof fn next_is_shared(plotted: [Point], number: Int, a: [Signal], b: [Signal], signal: Signal) {
-  require is_in_file_order(plotted), a.has(signal), last_place(signal).shift <= number
+  require is_in_arrival_order(plotted), a.has(signal), last_place(signal).shift <= number
   require are_right_until(a, plotted, number), are_right_until(b, plotted, number)
   require agree_until(a, b, last_place(signal)), agree_until(b, a, last_place(signal))
   claim b.has(signal)
@@ -129,7 +143,7 @@ proof fn next_is_shared(plotted: [Point], number: Int, a: [Signal], b: [Signal],
 
 // Some signal of `b` has this one's first point. If it ended sooner, it would be in `a` as well.
 proof fn next_is_spanned(plotted: [Point], number: Int, a: [Signal], b: [Signal], signal: Signal) {
-  require is_in_file_order(plotted), a.has(signal), last_place(signal).shift <= number
+  require is_in_arrival_order(plotted), a.has(signal), last_place(signal).shift <= number
   require are_right_until(a, plotted, number), are_right_until(b, plotted, number)
   require agree_until(b, a, last_place(signal))
   claim any other in b { spans(other, signal) }
@@ -141,6 +155,16 @@ proof fn next_is_spanned(plotted: [Point], number: Int, a: [Signal], b: [Signal]
     }
   } by {
     sharing_is_same(a, signal, other, signal.points[0])
+  }
+
+  // Two points that have one place are the same point.
+  prove every other in b {
+    if last_place(other) == last_place(signal) {
+      other.points[other.points.size - 1] == signal.points[signal.points.size - 1]
+    }
+  } by {
+    last_point_is_plotted(plotted, other)
+    last_point_is_plotted(plotted, signal)
   }
 }
 
@@ -156,7 +180,7 @@ proof fn has_spanned_points(
   signal: Signal,
   run: Signal,
 ) {
-  require is_in_file_order(plotted), are_right_until(signals, plotted, number)
+  require is_in_arrival_order(plotted), are_right_until(signals, plotted, number)
   require signals.has(signal), last_place(signal).shift <= number
   require breaks(plotted, run.rule, run.side, run.points), spans(signal, run)
   claim every point in run.points { signal.points.has(point) } by {
@@ -165,7 +189,7 @@ proof fn has_spanned_points(
 }
 
 proof fn same_points_in_order(a: [Point], b: [Point]) {
-  require is_in_file_order(a), is_in_file_order(b), a.size == b.size
+  require is_in_arrival_order(a), is_in_arrival_order(b), a.size == b.size
   require every point in a { b.has(point) }, every point in b { a.has(point) }
   claim a == b
 
@@ -181,7 +205,7 @@ proof fn skips_no_point(
   signal: Signal,
   point: Point,
 ) {
-  require is_in_file_order(plotted), are_right_until(signals, plotted, number)
+  require is_in_arrival_order(plotted), are_right_until(signals, plotted, number)
   require signals.has(signal), last_place(signal).shift <= number
   require plotted.has(point), point.alert.chart == signal.points[0].alert.chart
   require point.alert.subgroup.is_past(signal.side, signal.rule.sigmas)
@@ -193,7 +217,7 @@ proof fn skips_no_point(
     at = points.find_where(other => point.place < other.place) else 0
     prove 0 < at < points.size and points[at - 1].place < point.place < points[at].place
     sooner = Signal { ..signal, points: points[..at] + [point] + points[at..points.size - 1] }
-    prove is_in_file_order(sooner.points)
+    prove is_in_arrival_order(sooner.points)
     prove last_place(sooner) < last_place(signal)
     prove position(plotted, sooner.points[points.size - 1])
       <= position(plotted, points[points.size - 1])

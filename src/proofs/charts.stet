@@ -1,15 +1,15 @@
-// Lemmas that carry what's proved of one chart's zones over to a whole shift's messages.
+// Lemmas that carry what's proved of one chart's zones over to all the points that were plotted.
 part of signals
 
 spec fn on_chart(plotted: [Point], chart: Chart) -> [Point] {
   plotted.filter(point => point.alert.chart == chart)
 }
 
-spec fn are_zones_of(chart: [Zone], points: [Point]) -> Bool {
-  chart.size == points.size and every at in 0..points.size {
+spec fn are_zones_of(zones: [Zone], points: [Point]) -> Bool {
+  zones.size == points.size and every at in 0..points.size {
     every side: Side {
       every sigmas: Sigmas {
-        chart[at].is_beyond(side, sigmas) == points[at].alert.subgroup.is_past(side, sigmas)
+        zones[at].is_beyond(side, sigmas) == points[at].alert.subgroup.is_past(side, sigmas)
       }
     }
   }
@@ -29,7 +29,7 @@ spec fn indexes_of(named: [Point], points: [Point]) -> [Size] {
 }
 
 proof fn chart_is_in_order(plotted: [Point], chart: Chart) {
-  require is_in_file_order(plotted)
+  require is_in_arrival_order(plotted)
   claim is_one_chart(on_chart(plotted, chart))
 }
 
@@ -42,14 +42,14 @@ proof fn position_is_index(points: [Point], at: Int) {
 // Indexes break a rule just when the points at those indexes do.
 proof fn indexes_break_alike(
   points: [Point],
-  chart: [Zone],
+  zones: [Zone],
   rule: Rule,
   side: Side,
   indexes: [Size],
   named: [Point],
 ) {
-  require is_one_chart(points), are_zones_of(chart, points), are_at(named, points, indexes)
-  claim run_rules.breaks(rule, side, chart, indexes) == breaks(points, rule, side, named)
+  require is_one_chart(points), are_zones_of(zones, points), are_at(named, points, indexes)
+  claim run_rules.breaks(rule, side, zones, indexes) == breaks(points, rule, side, named)
 
   if indexes.size > 0 {
     position_is_index(points, indexes[0])
@@ -70,14 +70,14 @@ proof fn other_charts_are_ignored(
 
 // A message is on just one chart, and on just one side of its center line.
 proof fn charts_and_sides_are_apart(plotted: [Point], a: Signal, b: Signal) {
-  require is_in_file_order(plotted)
+  require is_in_arrival_order(plotted)
   require breaks(plotted, a.rule, a.side, a.points), breaks(plotted, b.rule, b.side, b.points)
   require a.side != b.side or a.points[0].alert.chart != b.points[0].alert.chart
   claim are_apart(a, b)
 }
 
 proof fn apart_signals_join(plotted: [Point], first: [Signal], second: [Signal]) {
-  require is_in_file_order(plotted), are_real(first, plotted), are_real(second, plotted)
+  require is_in_arrival_order(plotted), are_real(first, plotted), are_real(second, plotted)
   require share_no_point(first), share_no_point(second)
   require every a in first {
     every b in second {
@@ -94,7 +94,7 @@ proof fn apart_signals_join(plotted: [Point], first: [Signal], second: [Signal])
   }
 }
 
-proof fn chart_signals_hold_in_shift(plotted: [Point], chart: Chart, signals: [Signal]) {
+proof fn chart_signals_hold_overall(plotted: [Point], chart: Chart, signals: [Signal]) {
   require are_real(signals, on_chart(plotted, chart))
   require every run: Signal { covers(signals, on_chart(plotted, chart), run) }
   claim every signal in signals {
@@ -112,14 +112,14 @@ proof fn chart_signals_hold_in_shift(plotted: [Point], chart: Chart, signals: [S
 // A run of points is also a run of indexes, which `find_signals` doesn't miss.
 proof fn run_is_found(
   points: [Point],
-  chart: [Zone],
+  zones: [Zone],
   found: [List<Size>],
   signals: [Signal],
   run: Signal,
 ) {
-  require is_one_chart(points), are_zones_of(chart, points), signals.size == found.size
+  require is_one_chart(points), are_zones_of(zones, points), signals.size == found.size
   require points.size <= 1 << 48  // No list in the code is longer, so an index fits in a Size.
-  require run_rules.misses_nothing(found, run.rule, run.side, chart)
+  require run_rules.misses_nothing(found, run.rule, run.side, zones)
   require every at in 0..signals.size {
     signals[at].rule == run.rule
       and signals[at].side == run.side
@@ -130,6 +130,6 @@ proof fn run_is_found(
 
   if breaks(points, run.rule, run.side, run.points) {
     indexes = indexes_of(run.points, points)
-    indexes_break_alike(points, chart, run.rule, run.side, indexes, run.points)
+    indexes_break_alike(points, zones, run.rule, run.side, indexes, run.points)
   }
 }
