@@ -131,8 +131,3 @@ proof fn neighbors_are_closest(outliers: [Size], at: Int, points: [Size], step: 
 
   if step > 0 { neighbors_are_closest(outliers, at, points, step - 1) }
 }
-
-// With the claims of `find_signals`, this keeps a point out of a rule's signals on the other side.
-pub proof fn no_point_is_on_both_sides(zone: Zone, a: Sigmas, b: Sigmas) {
-  claim not (zone.is_beyond(:above, a) and zone.is_beyond(:below, b))
-}
