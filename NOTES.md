@@ -42,8 +42,8 @@
 - Any other separator starts one if the file ends in it, or if a header with one of the five fields
   in README.md's limits follows. That's a later line such as `From root`, or a separator inside a
   line. `X-Mailbox-Line` quotes a separator even if it's folded.
-- The usual date is written as `Thu Jan  7 06:00:00 2027`, perhaps with an offset such as `+0100`, or
-  as `07-Jan-2027 06:00:00 +0000`.
+- The usual date is written as `Thu Jan  7 06:00:00 2027`, perhaps with an offset such as `+0100`,
+  or as `07-Jan-2027 06:00:00 +0000`.
 - An email that was cut off in its separator, anywhere from the space after `From`, is listed as
   having no plain text once more mail is appended, even if it's the file's first.
 
@@ -68,12 +68,14 @@
   disagree, or if its sigma isn't above zero. Numbers agree if they're equal, as 0.1 and 0.10 are.
 - A number has a decimal point and no unit, and may have an exponent up to ±999 and up to 5,000
   digits. A comma is never part of one, so `1,234,567` is three measurements.
-- Measurements go on over lines until a blank line, a `--` line or another `Name: value` line. If the
-  next thing after that is a line of just numbers, the email is unreadable, as the list may go on.
-  Numbers below prose are ignored, and those below a line such as `History:` are that line's own.
+- Measurements go on over lines until a blank line, a `--` line or another `Name: value` line. If
+  the next thing after that is a line of just numbers, the email is unreadable, as the list may go
+  on. Numbers below prose are ignored, and those below a line such as `History:` are that line's
+  own.
 - A list has one kind of separator throughout, and one bad measurement makes the email unreadable.
 - A list of just two numbers, with a comma and no space between them, is unreadable unless both have
-  a decimal point. That holds in the text and in the header, even if the other gives the list plainly.
+  a decimal point. That holds in the text and in the header, even if the other gives the list
+  plainly.
 - A line break in a list counts as a space, so `1,2,` with `3,4` on the next line is unreadable. But
   a list with commas and no spaces may break after a comma if every measurement has a decimal point.
   Space at the ends of its lines doesn't count, so a header's list may be folded.
