@@ -103,6 +103,7 @@ proof fn agree_before(plotted: [Point], number: Int, a: [Signal], b: [Signal], c
       next_is_shared(plotted, number, a, b, signal)
     }
 
+    // The same goes the other way round.
     prove every signal in b {
       if last_place(signal) == end { a.has(signal) }
     } by {
@@ -148,7 +149,7 @@ proof fn next_is_spanned(plotted: [Point], number: Int, a: [Signal], b: [Signal]
   require agree_until(b, a, last_place(signal))
   claim any other in b { spans(other, signal) }
 
-  prove covers(b, plotted, signal)
+  prove covers(b, plotted, signal)  // So one has its first point, and ends no later.
   prove every other in b {
     if other.rule == signal.rule and other.points.has(signal.points[0]) {
       last_place(other) >= last_place(signal)
